@@ -1,0 +1,54 @@
+// How sounds and markers are spelled, and how they're typed.
+import unicode
+
+// The spelling of one sound or marker, such as "a", "kh" or "ण्". It's in one normal form, so that
+// a letter is the same sound whether or not its accent was typed separately.
+pub type Symbol = Text where is_symbol(it)
+
+pub data Unprintable {}
+
+fn is_symbol(text: Str) -> Bool {
+  not text.is_empty()
+    and text.chars.all(char => unicode.is_printable(char) and not char.is_space())
+    and text == normalized(text)
+}
+
+// Invisible characters are dropped, such as the joiners that Devanagari keyboards add. They would
+// make two sounds out of what looks like one.
+fn normalized(text: Str) -> Text {
+  var visible = ""
+  for char in text.chars {
+    if not unicode.is_default_ignorable(char) { visible.push_char(char) }
+  }
+
+  unicode.nfc(visible)
+}
+
+// Reads symbols that are separated by spaces.
+pub fn parse_all(text: Str) -> List<Symbol> {
+  var symbols = List<Symbol>()
+  spelled = normalized(text)
+  for word in unicode.words(spelled) { symbols.push(Symbol.of(word) else fail Unprintable {}) }
+  symbols
+}
+
+// A sign before one of its letters stands for an accent, for keyboards that have none.
+table Accent | sign: Char | letters: Str       | mark: Char {
+  dot_below  | '.'        | "rltdnsmhRLTDNSMH" | '\u{323}'
+  dot_above  | '"'        | "nN"               | '\u{307}'
+  acute      | '"'        | "sS"               | '\u{301}'
+  tilde      | '~'        | "nN"               | '\u{303}'
+  macron     | '='        | "aiuṛḷAIUṚḶ"       | '\u{304}'
+}
+
+// Like `parse_all`, for what a person types, in which `.r` is ṛ and `"s` is ś.
+pub fn parse_typed(typed: Str) -> List<Symbol> {
+  var text: Text = typed
+  for accent in Accent.all {
+    for letter in accent.letters.chars {
+      text = text.replace("{accent.sign}{letter}", unicode.nfc("{letter}{accent.mark}"))
+    }
+  }
+
+  parse_all(text.replace(",", " "))
+}

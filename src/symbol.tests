@@ -1,0 +1,23 @@
+test "symbols are separated by any spaces" {
+  expect parse_all(" a  kh\tai\u{a0}ण् ") == ["a", "kh", "ai", "ण्"]
+  expect parse_all("  ").is_empty()
+}
+
+test "a letter is one sound however it was encoded" {
+  expect parse_all("r\u{323} \u{1e5b}") == ["ṛ", "ṛ"]
+  expect parse_all("क्\u{200d} \u{200c}") == ["क्"]
+}
+
+test "a control character is refused" { expect parse_all("a \x1b[2J") fails Unprintable {} }
+
+test "accents can be typed on a plain keyboard" {
+  expect parse_typed(`.r .th "n "s ~n =a =.r .N`) == ["ṛ", "ṭh", "ṅ", "ś", "ñ", "ā", "ṝ", "Ṇ"]
+  expect parse_typed("k. .k aa") == ["k.", ".k", "aa"]
+}
+
+test "commas separate typed sounds" { expect parse_typed("a, i,u") == ["a", "i", "u"] }
+
+test "whatever is typed reads back from its own spelling" (typed: Text) {
+  symbols = parse_typed(typed) catch Unprintable(_) { return }
+  expect parse_all(symbols.join(" ")) == symbols
+}
