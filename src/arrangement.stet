@@ -1,0 +1,111 @@
+// An arrangement is one list of sounds and markers. Its rows aren't stored: each marker closes one,
+// so moving a marker regroups the sounds.
+import ./symbol { Symbol }
+
+pub type Item = sound(Symbol) | marker(Symbol)
+
+pub fn Item.symbol(self) -> Symbol {
+  match self {
+    :sound(spelling) | :marker(spelling) => spelling
+  }
+}
+
+// Returns the sounds among these items, in the order in which they first appear.
+pub fn sounds_of(items: [Item]) -> Set<Symbol> {
+  // **Markers aren't members,** however they're spelled.
+  claim every sound: Symbol { result.has(sound) == items.has(:sound(sound)) }
+
+  var sounds = Set<Symbol>()
+  for item in items {
+    if item is :sound(sound) { sounds.add(sound) }
+  }
+
+  sounds
+}
+
+// Counts each listing of a sound after its first.
+pub fn count_repeats(items: [Item]) -> Size {
+  claim result == repeats_in(items)
+
+  var seen = Set<Symbol>(), repeats: Size = 0
+  for at, item in items {
+    invariant repeats == repeats_in(items[..at])
+    invariant every sound: Symbol { seen.has(sound) == items[..at].has(:sound(sound)) }
+
+    if item is :sound(sound) and not seen.add(sound) { repeats += 1 }
+  }
+
+  repeats
+}
+
+pub spec fn repeats_in(items: [Item]) -> Int {
+  last = items.last() else return 0
+  earlier = items[..items.size - 1]
+  repeats_in(earlier) + if last is :sound(_) and earlier.has(last) { 1 } else { 0 }
+}
+
+// A row has the items in `start..end`. The last of them is its marker, unless the row is still
+// open, which only the final row can be.
+pub data Row { start: Size, end: Size }
+
+pub fn rows_of(items: [Item]) -> List<Row> {
+  var rows = List<Row>(), start: Size = 0
+  for at, item in items {
+    if item is :marker(_) or at == items.size - 1 {
+      rows.push(Row { start, end: at + 1 })
+      start = at + 1
+    }
+  }
+
+  rows
+}
+
+// Returns which row has the item at this position, counting from 0.
+pub fn row_at(items: [Item], at: Size) -> Size {
+  require at < items.size
+
+  items[..at].count(item => item is :marker(_))
+}
+
+// Takes out the item at `from`, and puts it back so that it's at `to`.
+pub fn move_item(edit items: List<Item>, from: Size, to: Size) {
+  require from < items.size, to < items.size
+
+  // **A move changes nothing else.**
+  claim items.size == old items.size and items[to] == (old items)[from]
+  claim items[..to] + items[to + 1..] == (old items)[..from] + (old items)[from + 1..]
+
+  item = items.remove(from)
+  items.insert(to, item)
+}
+
+// Exchanges a row with the one after it.
+pub fn swap_rows(edit items: List<Item>, upper: Row, lower: Row) {
+  require upper.start <= upper.end, upper.end == lower.start, lower.start <= lower.end <= items.size
+
+  claim is_permutation(items, old items)
+
+  var swapped = copy items[..upper.start]
+  swapped.extend(items[lower.start..lower.end])
+  swapped.extend(items[upper.start..upper.end])
+  swapped.extend(items[lower.end..])
+  items = swapped
+}
+
+// Pāṇini's markers, in his order.
+const usual_markers: [Str] = ["Ṇ", "K", "Ṅ", "C", "Ṭ", "M", "Ñ", "Ṣ", "Ś", "V", "Y", "R", "L"]
+
+// Returns a marker that isn't in use. Once the usual ones run out, they're numbered.
+pub fn unused_marker(items: [Item]) -> Symbol {
+  claim not items.has(:marker(result))
+
+  var round = 1
+  loop {
+    for letter in usual_markers {
+      marker: Symbol = if round == 1 { "{letter}" } else { "{letter}{round}" }
+      if not items.has(:marker(marker)) { return marker }
+    }
+
+    round += 1
+  }
+}
