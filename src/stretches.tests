@@ -1,0 +1,24 @@
+import ./helpers { items_from, sounds_from }
+
+fn exact(rows: Str, class: Str) -> List<(Size, Size)> {
+  find_exact(items_from(rows), sounds_from(class)).map(found => (found.first, found.marker))
+}
+
+test "a stretch may cross markers, which aren't members" {
+  expect exact("a i [K] u [C]", "u i") == [(1, 4)]
+  expect exact("a [k] i [C]", "a k i").is_empty()
+}
+
+test "one sound too many or too few is no match" {
+  expect exact("a i u [K]", "a u").is_empty()
+  expect exact("a i u [K]", "a i").is_empty()
+  expect exact("a i [K]", "a i u").is_empty()
+}
+
+test "a stretch needs a marker after it" { expect exact("[K] a i", "a i").is_empty() }
+
+test "a stretch may list a sound twice, and several may hold one class" {
+  expect exact("a i a [K] [C]", "a i") == [(0, 3), (0, 4), (1, 3), (1, 4)]
+}
+
+test "nothing holds an empty class" { expect exact("a [K] [C]", "").is_empty() }
