@@ -86,3 +86,70 @@ fn find_exact_from(items: [Item], class: Set<Symbol>, first: Size) -> List<Stret
 
   found
 }
+
+// Returns the sounds of a class that no stretch holds, because they aren't in a closed row.
+pub fn find_unplaced(items: [Item], class: Set<Symbol>) -> Set<Symbol> {
+  last_marker = items.find_last_where(item => item is :marker(_)) else return class
+  class.difference(sounds_of(items[..last_marker]))
+}
+
+// A stretch that holds all of a class, and the other sounds that it holds.
+pub data Intrusion { stretch: Stretch, intruders: Set<Symbol> }
+
+pub spec fn is_intrusion(items: [Item], class: Set<Symbol>, intrusion: Intrusion) -> Bool {
+  is_stretch(items, intrusion.stretch) and every sound: Symbol {
+    if class.has(sound) {
+      holds(items, intrusion.stretch, sound) and not intrusion.intruders.has(sound)
+    } else {
+      holds(items, intrusion.stretch, sound) == intrusion.intruders.has(sound)
+    }
+  }
+}
+
+// Returns the stretch that holds all of a class with the fewest intruders. It starts at one of the
+// class's sounds, and the earliest wins a tie.
+pub fn find_nearest(items: [Item], class: Set<Symbol>) -> Intrusion? {
+  claim if result is some(intrusion) { is_intrusion(items, class, intrusion) }
+
+  var nearest: Intrusion? = none
+  for first, item in items {
+    invariant if nearest is some(intrusion) { is_intrusion(items, class, intrusion) }
+
+    if not (item is :sound(sound) and class.has(sound)) { continue }
+
+    // If no stretch from here holds the class, none that starts later does.
+    stretch = shortest_from(items, class, first) else break
+    intruders = sounds_in(items, stretch).difference(class)
+    if nearest is some(best) and best.intruders.size <= intruders.size { continue }
+    nearest = Intrusion { stretch, intruders }
+  }
+
+  nearest
+}
+
+// Returns the shortest stretch from `first` that holds all of a class.
+fn shortest_from(items: [Item], class: Set<Symbol>, first: Size) -> Stretch? {
+  require first < items.size, items[first] is :sound(_)
+
+  claim if result is some(stretch) {
+    is_stretch(items, stretch) and every sound: Symbol {
+      if class.has(sound) { holds(items, stretch, sound) }
+    }
+  }
+
+  var lacking = copy class
+  for at in first..items.size {
+    invariant every sound: Symbol {
+      if class.has(sound) {
+        lacking.has(sound) or holds(items, Stretch { first, marker: at }, sound)
+      }
+    }
+
+    match items[at] {
+      :sound(sound) => lacking.swap_remove(sound)
+      :marker(_) => if lacking.is_empty() { return Stretch { first, marker: at } }
+    }
+  }
+
+  none
+}

@@ -22,3 +22,26 @@ test "a stretch may list a sound twice, and several may hold one class" {
 }
 
 test "nothing holds an empty class" { expect exact("a [K] [C]", "").is_empty() }
+
+fn intruders(rows: Str, class: Str) -> Text? {
+  nearest = try find_nearest(items_from(rows), sounds_from(class))
+  nearest.intruders.keys().join(" ")
+}
+
+test "sounds intrude between members, and between the last member and the marker" {
+  expect intruders("o a i [K] u e [C] ai [M]", "a u") == "i e"
+}
+
+test "a repeat can give a stretch with fewer intruders" {
+  expect intruders("a i e [K] a o u [C]", "a u") == "o"
+}
+
+test "an intruder that's listed twice counts once, and the earliest stretch wins a tie" {
+  expect intruders("a i i u [K] a o u [C]", "a u") == "i"
+}
+
+test "a sound that's missing, or after the last marker, is unplaced" {
+  expect find_unplaced(items_from("a [u] i"), sounds_from("a i u")) == sounds_from("i u")
+  expect find_unplaced(items_from("a"), sounds_from("a")) == sounds_from("a")
+  expect intruders("a [u] i", "a i") is none
+}
