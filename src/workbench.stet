@@ -1,0 +1,29 @@
+// A student's work: the classes that are required, the arrangement, and what follows from them.
+import ./arrangement { Item }
+import ./naming { Members, Verdict }
+
+pub data Class { title: Text, members: Members }
+
+// A workbench never changes. An edit makes a new one, so the verdicts are worked out once for each
+// edit, and not for each frame.
+pub type Workbench {
+  pub readonly items: List<Item>,
+  pub readonly classes: List<Class>,
+  pub readonly verdicts: List<Verdict>,
+  pub readonly repeats: Size,
+}
+  // **Never stale.** The verdicts and the count are those of these very items.
+  claim @verdicts.size == @classes.size and every at in 0..@classes.size {
+    naming.is_verdict_on(@items, @classes[at].members, @verdicts[at])
+  }
+  claim @repeats == arrangement.repeats_in(@items)
+
+pub fn Workbench.new(take items: List<Item>, take classes: List<Class>) -> Workbench {
+  verdicts = classes.map(class => naming.judge(items, class.members))
+  repeats = arrangement.count_repeats(items)
+  Workbench { items, classes, verdicts, repeats }
+}
+
+pub fn Workbench.named_count(self) -> Size { @verdicts.count(verdict => verdict is :named(_)) }
+
+pub fn Workbench.marker_count(self) -> Size { @items.count(item => item is :marker(_)) }
