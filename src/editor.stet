@@ -1,0 +1,187 @@
+// What a student can do to a workbench, with undo. This module knows nothing about the screen.
+import ./arrangement { Item, Row, row_at, rows_of }
+import ./symbol { Symbol }
+import ./workbench { Class, Workbench }
+
+pub table Direction | step: Int {
+  back              | -1
+  forward           | 1
+}
+
+pub type Motion = item(Direction) | row(Direction) | row_start | row_end
+
+data Version { bench: Frozen<Workbench>, cursor: Size, selected: Size }
+
+pub type Editor {
+  pub readonly bench: Frozen<Workbench>,
+  // The positions of an item and of a class. Each is 0 while there's nothing to point at.
+  pub readonly cursor: Size = 0,
+  pub readonly selected: Size = 0,
+  // While the item at the cursor is carried, this is how things were before it was picked up.
+  before_carry: Version? = none,
+  past: List<Version> = [],
+  future: List<Version> = [],
+}
+
+pub fn Editor.new(take bench: Workbench) -> Editor { Editor { bench: Frozen.of(bench) } }
+
+pub fn Editor.current_item(self) -> Item? { @bench.items.get(@cursor) }
+
+pub fn Editor.is_carrying(self) -> Bool { @before_carry is not none }
+
+// Moves the cursor, and takes along the item that's being carried.
+pub fn Editor.go(edit self, motion: Motion) {
+  if @bench.items.is_empty() { return }
+  if @is_carrying() {
+    var items = copy @bench.items
+    to = carry_target(items, @cursor, motion)
+    arrangement.move_item(edit items, @cursor, to)
+    @set_items(items, to)
+  } else {
+    @cursor = cursor_target(@bench.items, @cursor, motion)
+  }
+}
+
+fn cursor_target(items: [Item], at: Size, motion: Motion) -> Size {
+  rows = rows_of(items)
+  row = row_at(items, at)
+  match motion {
+    :item(direction) => (at + direction.step).clamp(0, items.size - 1)
+    :row(direction) => {
+      next = rows.get(row + direction.step) else return at
+      min(next.start + at - rows[row].start, next.end - 1)
+    }
+    :row_start => rows[row].start
+    :row_end => rows[row].end - 1
+  }
+}
+
+// A carried sound has to land in the row that the cursor would, so before that row's marker.
+fn carry_target(items: [Item], at: Size, motion: Motion) -> Size {
+  to = cursor_target(items, at, motion)
+  if items[at] is :marker(_) or motion is :item(_) { return to }
+
+  // Going down from the last row begins a new one.
+  if motion is :row(:forward) and to == at { return items.size - 1 }
+  if to > at and items[to] is :marker(_) { to - 1 } else { to }
+}
+
+pub fn Editor.pick_up(edit self) {
+  @put_down()
+  if not @bench.items.is_empty() { @before_carry = @version() }
+}
+
+// A whole carry is one step to undo.
+pub fn Editor.put_down(edit self) {
+  if @before_carry.take() is some(before) { @remember(before) }
+}
+
+pub fn Editor.put_back(edit self) {
+  if @before_carry.take() is some(before) { @restore(before) }
+}
+
+// Copies the item at the cursor, and picks up the copy.
+pub fn Editor.repeat_item(edit self) {
+  item = @current_item() else return
+  @pick_up()
+  @insert_after_cursor([item])
+}
+
+pub fn Editor.add_sounds(edit self, sounds: [Symbol]) {
+  before = @begin_edit()
+  @insert_after_cursor(sounds.map(sound => Item.sound(sound)))
+  @remember(before)
+}
+
+// Closes a row after the cursor, with a marker that isn't in use.
+pub fn Editor.add_marker(edit self) {
+  before = @begin_edit()
+  @insert_after_cursor([Item.marker(arrangement.unused_marker(@bench.items))])
+  @remember(before)
+}
+
+pub fn Editor.respell_item(edit self, spelling: Symbol) {
+  item = @current_item() else return
+  before = @begin_edit()
+  var items = copy @bench.items
+  items[@cursor] = if item is :sound(_) { :sound(spelling) } else { :marker(spelling) }
+  @set_items(items, @cursor)
+  @remember(before)
+}
+
+pub fn Editor.remove_item(edit self) {
+  if @bench.items.is_empty() { return }
+  before = @begin_edit()
+  var items = copy @bench.items
+  items.remove(@cursor)
+  cursor = position_after_removal(@cursor, items.size)
+  @set_items(items, cursor)
+  @remember(before)
+}
+
+fn position_after_removal(at: Size, remaining: Size) -> Size {
+  if at == remaining and at > 0 { at - 1 } else { at }
+}
+
+// Exchanges the cursor's row with its neighbor. An open row stays last, because anywhere else it
+// would run into the next.
+pub fn Editor.move_row(edit self, direction: Direction) {
+  if @bench.items.is_empty() { return }
+  var items = copy @bench.items
+  rows = rows_of(items)
+  row = row_at(items, @cursor)
+  other: Row = rows.get(row + direction.step) else return
+  (upper, lower) = if direction is :back { (other, rows[row]) } else { (rows[row], other) }
+  if items[lower.end - 1] is :sound(_) { return }
+
+  before = @begin_edit()
+  arrangement.swap_rows(edit items, upper, lower)
+  @set_items(items, @cursor + direction.step * (other.end - other.start))
+  @remember(before)
+}
+
+pub fn Editor.undo(edit self) {
+  @put_down()
+  earlier = @past.pop() else return
+  @future.push(@version())
+  @restore(earlier)
+}
+
+pub fn Editor.redo(edit self) {
+  @put_down()
+  later = @future.pop() else return
+  @past.push(@version())
+  @restore(later)
+}
+
+fn Editor.insert_after_cursor(edit self, added: [Item]) {
+  if added.is_empty() { return }
+  at = if @bench.items.is_empty() { 0 } else { @cursor + 1 }
+  @set_items(@bench.items[..at] + added + @bench.items[at..], at + added.size - 1)
+}
+
+fn Editor.set_items(edit self, take items: List<Item>, cursor: Size) {
+  @bench = Frozen.of(Workbench(items, @bench.classes))
+  @cursor = cursor
+}
+
+// Ends any carry, and returns the version to `remember` once the edit is made.
+fn Editor.begin_edit(edit self) -> Version {
+  @put_down()
+  @version()
+}
+
+// An edit that changed nothing isn't a step to undo.
+fn Editor.remember(edit self, take before: Version) {
+  if before.bench.items == @bench.items and before.bench.classes == @bench.classes { return }
+  @past.push(before)
+  @future.clear()
+}
+
+fn Editor.version(self) -> Version {
+  Version { bench: @bench, cursor: @cursor, selected: @selected }
+}
+
+fn Editor.restore(edit self, take version: Version) {
+  (@bench, @cursor, @selected) = (version.bench, version.cursor, version.selected)
+}
