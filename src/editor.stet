@@ -140,6 +140,36 @@ pub fn Editor.move_row(edit self, direction: Direction) {
   @remember(before)
 }
 
+pub fn Editor.select_class(edit self, position: Size) {
+  require position < @bench.classes.size or position == 0
+
+  @selected = position
+}
+
+// Adds a class, or replaces the one at that position. Any of its sounds that aren't in the
+// arrangement are put at the end, ready to be moved.
+pub fn Editor.put_class(edit self, class: Class, replacing: Size? = none) {
+  before = @begin_edit()
+  var classes = copy @bench.classes
+  @selected = replacing else classes.size
+  if replacing is some(at) { classes[at] = class } else { classes.push(class) }
+
+  new_sounds = class.members.difference(arrangement.sounds_of(@bench.items))
+  @bench =
+    Frozen.of(Workbench(copy @bench.items + new_sounds.map(sound => Item.sound(sound)), classes))
+  @remember(before)
+}
+
+pub fn Editor.remove_class(edit self) {
+  if @bench.classes.is_empty() { return }
+  before = @begin_edit()
+  var classes = copy @bench.classes
+  classes.remove(@selected)
+  @selected = position_after_removal(@selected, classes.size)
+  @bench = Frozen.of(Workbench(copy @bench.items, classes))
+  @remember(before)
+}
+
 pub fn Editor.undo(edit self) {
   @put_down()
   earlier = @past.pop() else return
@@ -161,7 +191,7 @@ fn Editor.insert_after_cursor(edit self, added: [Item]) {
 }
 
 fn Editor.set_items(edit self, take items: List<Item>, cursor: Size) {
-  @bench = Frozen.of(Workbench(items, @bench.classes))
+  @bench = Frozen.of(Workbench(items, copy @bench.classes))
   @cursor = cursor
 }
 

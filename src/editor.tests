@@ -1,4 +1,4 @@
-import ./helpers { items_from, written }
+import ./helpers { Letter, SmallItem, items_from, sounds_from, written }
 
 fn editor_at(rows: Str, cursor: Size) -> Editor {
   var editor = Editor(Workbench(items_from(rows), []))
@@ -88,4 +88,86 @@ test "a new edit ends what can be redone" {
   editor.add_sounds(["i"])
   editor.redo()
   expect editor.shown() == "a >i"
+}
+
+test "a class brings its new sounds, which stay when it's removed" {
+  var editor = editor_at("a [i]", 0)
+  editor.put_class(Class { title: "front", members: sounds_from("a i e") })
+  expect editor.shown() == ">a [i] i e"
+  editor.put_class(Class { title: "low", members: sounds_from("a") })
+  editor.put_class(Class { title: "back", members: sounds_from("u") }, replacing: 0)
+  expect editor.bench.classes.map(class => class.title) == ["back", "low"] and editor.selected == 0
+  editor.remove_class()
+  expect editor.shown() == ">a [i] i e u" and editor.bench.named_count() == 1
+}
+
+test "however an item is carried, the others keep their order" (
+  small: List<SmallItem>,
+  approach: List<Motion>,
+  carry: List<Motion>,
+) {
+  items = small.map(one => one.item()) + [Item.sound("z")]
+  var editor = Editor(Workbench(items, []))
+  for motion in approach { editor.go(motion) }
+  from = editor.cursor
+  editor.pick_up()
+  for motion in carry { editor.go(motion) }
+
+  var restored = copy editor.bench.items
+  item = restored.remove(editor.cursor)
+  restored.insert(from, item)
+  expect restored == items
+}
+
+type Step =
+  | go(Motion)
+  | pick_up
+  | put_down
+  | put_back
+  | repeat_item
+  | add_sound(Letter)
+  | add_marker
+  | respell_item(Letter)
+  | remove_item
+  | move_row(Direction)
+  | add_class(Letter, Letter)
+  | remove_class
+  | undo
+  | redo
+
+fn Editor.perform(edit self, step: Step) {
+  match step {
+    :go(motion) => @go(motion)
+    :pick_up => @pick_up()
+    :put_down => @put_down()
+    :put_back => @put_back()
+    :repeat_item => @repeat_item()
+    :add_sound(letter) => @add_sounds([letter.symbol()])
+    :add_marker => @add_marker()
+    :respell_item(letter) => @respell_item(letter.symbol())
+    :remove_item => @remove_item()
+    :move_row(direction) => @move_row(direction)
+    :add_class(one, other) =>
+      @put_class(Class { title: "", members: Set.of([one.symbol(), other.symbol()]) })
+    :remove_class => @remove_class()
+    :undo => @undo()
+    :redo => @redo()
+  }
+}
+
+test "the cursors stay in range, and every edit can be undone and redone" (steps: List<Step>) {
+  var editor = editor_at(each("", "a b [K] c [C] d"), 0)
+  start = editor.bench
+  for step in steps {
+    editor.perform(step)
+    expect editor.cursor < max(editor.bench.items.size, 1)
+    expect editor.selected < max(editor.bench.classes.size, 1)
+  }
+
+  editor.put_down()
+  (finish, edits) = (editor.bench, editor.past.size)
+  for _ in 0..edits { editor.undo() }
+  expect editor.bench == start
+  for _ in 0..edits { editor.redo() }
+  expect editor.bench == finish
 }

@@ -1,0 +1,11 @@
+// What each color means. No meaning depends on color alone.
+import extra/tui { Style }
+
+pub const plain = Style {}
+pub const heading = Style { bold: true }
+pub const quiet = Style { dim: true }
+pub const marker = Style { color: :yellow }
+pub const member = Style { color: :green, bold: true }
+pub const intruder = Style { color: :red }
+pub const other_reading = Style { color: :magenta }
+pub const problem = Style { color: :red, bold: true }
