@@ -146,6 +146,12 @@ pub fn Editor.select_class(edit self, position: Size) {
   @selected = position
 }
 
+// Selects the next or the previous class, going round at the ends.
+pub fn Editor.step_class(edit self, direction: Direction) {
+  if @bench.classes.is_empty() { return }
+  @selected = (@selected + direction.step).floor_mod(@bench.classes.size)
+}
+
 // Adds a class, or replaces the one at that position. Any of its sounds that aren't in the
 // arrangement are put at the end, ready to be moved.
 pub fn Editor.put_class(edit self, class: Class, replacing: Size? = none) {

@@ -7,5 +7,5 @@ pub const quiet = Style { dim: true }
 pub const marker = Style { color: :yellow }
 pub const member = Style { color: :green, bold: true }
 pub const intruder = Style { color: :red }
-pub const other_reading = Style { color: :magenta }
+pub const named = Style { color: :green }
 pub const problem = Style { color: :red, bold: true }

@@ -1,5 +1,6 @@
 // What the screen shows, and what each key does.
 import extra/term_ui as ui
+import ./class_view
 import ./editor { Editor }
 import ./rows_view
 import ./styles
@@ -9,9 +10,18 @@ pub data App { editor: Editor }
 
 pub fn show(edit app: App) {
   header(app.editor.bench.value)
-  rows_panel(edit app)
+  ui.row(height: :fill, () => {
+    rows_panel(edit app)
+    ui.column(width: :fill, () => {
+      classes_panel(edit app)
+      details_panel(app.editor)
+    })
+  })
+
   ui.label(key_hints(app.editor), style: styles.quiet)
 
+  if ui.is_pressed(:char('n')) { app.editor.step_class(:forward) }
+  if ui.is_pressed(:char('p')) { app.editor.step_class(:back) }
   if ui.is_pressed(:char('u')) { app.editor.undo() }
   if ui.is_pressed(:char('U')) { app.editor.redo() }
   if ui.is_pressed(:char('q')) { ui.quit() }
@@ -56,6 +66,27 @@ fn arranging_keys(edit editor: Editor) {
   if ui.is_pressed(:char('x')) or ui.is_pressed(:delete) { editor.remove_item() }
   if ui.is_pressed(:char('<')) { editor.move_row(:back) }
   if ui.is_pressed(:char('>')) { editor.move_row(:forward) }
+}
+
+fn classes_panel(edit app: App) {
+  ui.panel("Classes", height: :fill, () => {
+    bench = app.editor.bench
+    selected = ui.list("classes", bench.classes.size, app.editor.selected, at => {
+      class_view.summary(bench.classes[at], bench.verdicts[at])
+    })
+
+    app.editor.select_class(selected)
+  })
+}
+
+fn details_panel(editor: Editor) {
+  class = editor.bench.classes.get(editor.selected) else return
+  ui.panel(class.title, height: :percent(55), padding: (1, 0), () => {
+    if ui.has_changed("class", "{editor.selected}") { ui.scroll_to("details", 0) }
+    ui.scroll_list("details", 1, _ => {
+      class_view.details(editor.bench.items, class, editor.bench.verdicts[editor.selected])
+    })
+  })
 }
 
 fn key_hints(editor: Editor) -> Text {

@@ -46,3 +46,63 @@ test "keys put back, remove, move rows, undo and redo" {
   expect student.rows_after("u") == "a i [K] u [C]"
   expect student.rows_after("U") == "a i u [C]"
 }
+
+// Reports whether the screen has these texts, in this order.
+fn has_in_order(screen: Str, texts: [Str]) -> Bool {
+  var rest = screen
+  for text in texts { rest = rest.cut_text(text).1 else return false }
+  true
+}
+
+fn screen_for(rows: Str, class: Str) -> Text {
+  classes: List<workbench.Class> = [
+    workbench.Class { title: "mine", members: helpers.sounds_from(class) },
+  ]
+  var student = Student(Workbench(helpers.items_from(rows), classes))
+  student.press("")
+}
+
+test "a named class shows its name and its stretch" {
+  screen = screen_for("a i [K] u [C]", "u i")
+  expect has_in_order(screen, [
+    "✓ mine",
+    "iC",
+    "iC names this class",
+    "✓ i in row 1 to C in row 2",
+    " i u ",
+  ])
+}
+
+test "a class with no name shows what intrudes" {
+  screen = screen_for("a i [K] u e [C]", "a u")
+  expect has_in_order(screen, ["✗ mine", "+ i e", "✗ a in row 1 to C in row 2", "Intruding: i e "])
+  expect not screen.contains("aC")
+}
+
+test "a class with no stretch shows what it lacks" {
+  screen = screen_for("a [K] i", "a i u")
+  expect has_in_order(screen, ["no stretch", "No marker after: i ", "Not in the rows: u "])
+}
+
+test "both readings of haL are on an 80 by 24 screen" {
+  var student = Student(Lesson.panini.workbench())
+  expect has_in_order(student.press("ppppp"), [
+    "✓ consonants ",
+    "haL (2 ways)",
+    "haL can be read in 2 ways",
+    "✓ h in row 5 to L in row 14",
+    "h y v r l ñ m",
+    "ś ṣ s",
+    "✗ h in row 14 to L in row 14",
+    "│   h  ",
+  ])
+}
+
+test "Tab reaches the classes, and then the readings, which scroll" {
+  var student = Student(Lesson.panini.workbench(), size: (80, 12))
+  expect student.press("\t{down}").contains("aK names this class")
+  expect not student.press(up).contains("to Ṇ in row 6")
+  expect student.press("\t{down}{down}").contains("to Ṇ in row 6")
+  expect student.press("np").contains("aṆ can be read in 2 ways")
+  expect student.session.focused_name() == "details"
+}

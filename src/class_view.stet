@@ -1,0 +1,79 @@
+// Says in words what the arrangement does for a class.
+import extra/term_ui as ui
+import extra/tui { Run }
+import ./arrangement { Item, row_at }
+import ./naming { Abbreviation, Verdict }
+import ./stretches { Stretch }
+import ./styles
+import ./symbol { Symbol }
+import ./workbench { Class }
+
+// One line of the list of classes.
+pub fn summary(class: Class, verdict: Verdict) {
+  (sign, outcome, style) = match verdict {
+    :named(names) => ('✓', names.map(given => short_name(given)).join(" "), styles.named)
+    :intruded(intrusion) => ('✗', "+ {spaced(intrusion.intruders)}", styles.intruder)
+    :unplaced(_) => ('·', Text("no stretch"), styles.plain)
+  }
+
+  ui.row(gap: 1, padding: (1, 0), () => {
+    ui.label("{sign}", style: style, width: :fixed(1))
+    ui.label(class.title, width: :fill)
+    ui.label(outcome, style: style, width: :at_most(20))
+  })
+}
+
+fn short_name(given: Abbreviation) -> Text {
+  name = given.name.spoken()
+  if given.readings.size == 1 { name } else { "{name} ({given.readings.size} ways)" }
+}
+
+pub fn details(items: [Item], class: Class, verdict: Verdict) {
+  match verdict {
+    // A name with several readings comes first, so that it's seen without scrolling.
+    :named(names) => for given in names.sorted_by(given => given.readings.size == 1) {
+      count = given.readings.size
+      says: Text = if count == 1 { "names this class" } else { "can be read in {count} ways" }
+      ui.text("{given.name.spoken()} {says}:", style: styles.heading)
+      for stretch in given.readings { reading(items, class, stretch) }
+    }
+    :intruded(intrusion) => {
+      ui.text("Wanted: {spaced(class.members)}")
+      ui.text("No name. The nearest stretch is:", style: styles.heading)
+      reading(items, class, intrusion.stretch)
+    }
+    :unplaced(sounds) => {
+      ui.text("Wanted: {spaced(class.members)}")
+      ui.text("No name. No stretch holds them all.", style: styles.heading)
+      present = arrangement.sounds_of(items)
+      list_if_any("No marker after:", sounds.intersection(present))
+      list_if_any("Not in the rows:", sounds.difference(present))
+    }
+  }
+}
+
+// Shows where a stretch runs, what it holds, and how that differs from the class.
+fn reading(items: [Item], class: Class, stretch: Stretch) {
+  held = stretches.sounds_in(items, stretch)
+  sign = if held == class.members { '✓' } else { '✗' }
+  ui.text("{sign} {place(items, stretch.first)} to {place(items, stretch.marker)}")
+  ui.column(padding: (2, 0), () => {
+    ui.styled_text(held.map(sound => Run {
+      text: "{sound} ",
+      style: if class.members.has(sound) { styles.member } else { styles.intruder },
+    }))
+
+    list_if_any("Intruding:", held.difference(class.members))
+    list_if_any("Left out:", class.members.difference(held))
+  })
+}
+
+fn place(items: [Item], at: Size) -> Text { "{items[at].symbol()} in row {row_at(items, at) + 1}" }
+
+fn list_if_any(caption: Str, sounds: Set<Symbol>) {
+  if not sounds.is_empty() {
+    ui.text("{caption} {spaced(sounds)}", style: styles.intruder)
+  }
+}
+
+fn spaced(sounds: Set<Symbol>) -> Text { sounds.keys().join(" ") }
