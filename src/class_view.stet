@@ -18,7 +18,7 @@ pub fn summary(class: Class, verdict: Verdict) {
 
   ui.row(gap: 1, padding: (1, 0), () => {
     ui.label("{sign}", style: style, width: :fixed(1))
-    ui.label(class.title, width: :fill)
+    ui.label(class.label(), width: :fill)
     ui.label(outcome, style: style, width: :at_most(20))
   })
 }

@@ -2,11 +2,12 @@
 import extra/term_ui as ui
 import ./class_view
 import ./editor { Editor }
+import ./forms { Form }
 import ./rows_view
 import ./styles
 import ./workbench { Workbench }
 
-pub data App { editor: Editor }
+pub data App { editor: Editor, form: Form? = none }
 
 pub fn show(edit app: App) {
   header(app.editor.bench.value)
@@ -20,11 +21,14 @@ pub fn show(edit app: App) {
 
   ui.label(key_hints(app.editor), style: styles.quiet)
 
+  if ui.is_pressed(:char('c')) { app.form = Form { purpose: :new_class } }
   if ui.is_pressed(:char('n')) { app.editor.step_class(:forward) }
   if ui.is_pressed(:char('p')) { app.editor.step_class(:back) }
   if ui.is_pressed(:char('u')) { app.editor.undo() }
   if ui.is_pressed(:char('U')) { app.editor.redo() }
   if ui.is_pressed(:char('q')) { ui.quit() }
+
+  if edit app.form is some(form) and form.show(edit app.editor) { app.form = none }
 }
 
 fn header(bench: Workbench) {
@@ -43,6 +47,10 @@ fn rows_panel(edit app: App) {
     ui.control("rows", width: :fill, height: :fill, _ => {
       ui.canvas((edit frame) => rows_view.draw(edit frame, app.editor))
       arranging_keys(edit app.editor)
+      if ui.is_pressed(:char('s')) { app.form = Form { purpose: :add_sounds } }
+      if app.editor.current_item() is some(item) and ui.is_pressed(:char('e')) {
+        app.form = Form { purpose: :respell, typed: item.symbol() }
+      }
     })
 
     ui.label("[K] marker   h* repeated", style: styles.quiet)
@@ -76,12 +84,19 @@ fn classes_panel(edit app: App) {
     })
 
     app.editor.select_class(selected)
+
+    class = bench.classes.get(selected) else return
+    if ui.is_pressed(:char('x')) or ui.is_pressed(:delete) { app.editor.remove_class() }
+    if ui.is_pressed(:char('e')) or ui.is_pressed(:enter) {
+      typed = class.members.keys().join(" ")
+      app.form = Form { purpose: :edit_class, typed, title: class.title }
+    }
   })
 }
 
 fn details_panel(editor: Editor) {
   class = editor.bench.classes.get(editor.selected) else return
-  ui.panel(class.title, height: :percent(55), padding: (1, 0), () => {
+  ui.panel(class.label(), height: :percent(55), padding: (1, 0), () => {
     if ui.has_changed("class", "{editor.selected}") { ui.scroll_to("details", 0) }
     ui.scroll_list("details", 1, _ => {
       class_view.details(editor.bench.items, class, editor.bench.verdicts[editor.selected])

@@ -106,3 +106,37 @@ test "Tab reaches the classes, and then the readings, which scroll" {
   expect student.press("np").contains("aṆ can be read in 2 ways")
   expect student.session.focused_name() == "details"
 }
+
+const clear_line = "\x15"
+
+test "a student enters classes, with or without a title, and names them" {
+  var student = Student(Workbench([], []))
+  expect student.rows_after("ca i .r\tquick vowels\rci, .r, i\r") == "a i ṛ"
+  expect has_in_order(student.press("{end}m"), ["✓ quick vowels", "aṆ", "✓ i ṛ ", "iṆ"])
+}
+
+test "a class is changed and removed from its list" {
+  var student = Student(Workbench([], []))
+  expect student.press("ca i\tfront\r{end}m\te u\r").contains("No marker after: u")
+  expect student.app.editor.bench.classes.map(class => class.title) == ["front"]
+  expect student.press("x").contains("0 of 0 named")
+  expect student.rows_after("x") == "a i [Ṇ] u"
+}
+
+test "sounds are added, and sounds and markers are respelled" {
+  var student = Student(Workbench([], []))
+  expect student.rows_after("sअ k\reh\rme{clear_line}ण्\r") == "अ kh [ण्]"
+}
+
+test "a form says what's wrong, and Esc leaves it with nothing changed" {
+  var student = Student(Workbench(helpers.items_from("a"), []))
+  (keys, problem) = each(
+    ("c \r", "at least one sound"),
+    ("s\r", "at least one sound"),
+    ("e i\r", "one spelling"),
+    ("c\u{e000}\r", "can't be shown"),
+  )
+  expect student.press(keys).contains(problem)
+  expect student.rows_after(escape) == "a" and student.app.form is none
+  expect student.app.editor.bench.classes.is_empty()
+}

@@ -4,6 +4,11 @@ import ./naming { Members, Verdict }
 
 pub data Class { title: Text, members: Members }
 
+// A class with no title goes by its sounds.
+pub fn Class.label(self) -> Text {
+  if @title.is_empty() { @members.keys().join(" ") } else { @title }
+}
+
 // A workbench never changes. An edit makes a new one, so the verdicts are worked out once for each
 // edit, and not for each frame.
 pub type Workbench {
