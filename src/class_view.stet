@@ -5,7 +5,7 @@ import ./arrangement { Item, row_at }
 import ./naming { Abbreviation, Verdict }
 import ./stretches { Stretch }
 import ./styles
-import ./symbol { Symbol }
+import ./symbol { Symbol, spaced }
 import ./workbench { Class }
 
 // One line of the list of classes.
@@ -75,5 +75,3 @@ fn list_if_any(caption: Str, sounds: Set<Symbol>) {
     ui.text("{caption} {spaced(sounds)}", style: styles.intruder)
   }
 }
-
-fn spaced(sounds: Set<Symbol>) -> Text { sounds.keys().join(" ") }

@@ -24,6 +24,8 @@ fn normalized(text: Str) -> Text {
   unicode.nfc(visible)
 }
 
+pub fn spaced(symbols: Set<Symbol>) -> Text { symbols.keys().join(" ") }
+
 // Reads symbols that are separated by spaces.
 pub fn parse_all(text: Str) -> List<Symbol> {
   var symbols = List<Symbol>()

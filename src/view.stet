@@ -5,6 +5,7 @@ import ./editor { Editor }
 import ./forms { Form }
 import ./rows_view
 import ./styles
+import ./symbol
 import ./workbench { Workbench }
 
 pub data App { editor: Editor, form: Form? = none }
@@ -88,7 +89,7 @@ fn classes_panel(edit app: App) {
     class = bench.classes.get(selected) else return
     if ui.is_pressed(:char('x')) or ui.is_pressed(:delete) { app.editor.remove_class() }
     if ui.is_pressed(:char('e')) or ui.is_pressed(:enter) {
-      typed = class.members.keys().join(" ")
+      typed = symbol.spaced(class.members)
       app.form = Form { purpose: :edit_class, typed, title: class.title }
     }
   })

@@ -1,12 +1,13 @@
 // A student's work: the classes that are required, the arrangement, and what follows from them.
 import ./arrangement { Item }
 import ./naming { Members, Verdict }
+import ./symbol
 
 pub data Class { title: Text, members: Members }
 
 // A class with no title goes by its sounds.
 pub fn Class.label(self) -> Text {
-  if @title.is_empty() { @members.keys().join(" ") } else { @title }
+  if @title.is_empty() { symbol.spaced(@members) } else { @title }
 }
 
 // A workbench never changes. An edit makes a new one, so the verdicts are worked out once for each

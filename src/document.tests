@@ -1,0 +1,63 @@
+import ./helpers { Letter, SmallItem, items_from, sounds_from }
+import ./lessons { Lesson }
+
+test "the file has the rows, the abbreviations with their readings, and the count of repeats" {
+  classes: List<Class> = [
+    Class { title: "both", members: sounds_from("y h") },
+    Class { title: "", members: sounds_from("y") },
+  ]
+  expected = [
+    `{"repeats":1,"rows":[{"sounds":"h","marker":"K"},{"sounds":"y h","marker":"L"},{"sounds":"s"}],`,
+    `"classes":[{"title":"both","sounds":"y h","abbreviations":[`,
+    `{"name":"haL","first":"h","marker":"L","readings":[`,
+    `{"from_row":1,"to_row":2,"sounds":"h y","is_exact":true},`,
+    `{"from_row":2,"to_row":2,"sounds":"h","is_exact":false}]},`,
+    `{"name":"yaL","first":"y","marker":"L","readings":[`,
+    `{"from_row":2,"to_row":2,"sounds":"y h","is_exact":true}]}]},`,
+    `{"title":"","sounds":"y","abbreviations":[],"intruders":"h"}]}`,
+  ].join("")
+  expect encode(Workbench(items_from("h [K] y h [L] s"), classes)) == json.pretty(expected) + "\n"
+}
+
+test "each lesson reads back" {
+  bench = each(Lesson.all).workbench()
+  expect decode(encode(bench)) == bench
+}
+
+test "any work reads back" (small: List<SmallItem>, listed: List<(Text, Letter, Letter)>) {
+  classes = listed.map(((title, one, other)) => Class {
+    title,
+    members: Set.of([one.symbol(), other.symbol()]),
+  })
+
+  bench = Workbench(small.map(one => one.item()), classes)
+  expect decode(encode(bench)) == bench
+}
+
+test "names and counts in a file aren't believed" {
+  bench = Lesson.panini.workbench()
+  edited = decode(encode(bench).replace(`"h y v r"`, `"y v r"`))
+  expect edited.repeats == 0 and edited.named_count() == 35
+}
+
+fn refusal(rows: Str, classes: Str) -> Text {
+  _ = decode("\{\"rows\":[{rows}],\"classes\":[{classes}]}") catch invalid {
+    return "{invalid.reason}"
+  }
+
+  "accepted"
+}
+
+test "a damaged file is refused, with the place" {
+  expect refusal(`{"sounds":"a"}`, `{"sounds":"a"}`) == "accepted"
+  expect refusal(`{"sounds":"a"},{"sounds":"i"}`, "") == "row 1 has no marker, and isn't the last"
+  expect refusal(`{"sounds":"a","marker":"K C"}`, "") == "row 1 needs exactly one marker"
+  expect refusal(`{"sounds":"\u001b"}`, "") == "row 1 has a character that can't be shown"
+  expect refusal("", `{"sounds":"a"},{"sounds":" "}`) == "class 2 has no sounds"
+  expect decode(each("", "\{}", "[")) fails Invalid { .. }
+}
+
+test "a field that the next save would drop is refused" {
+  reason = refusal("", `{"sounds":"a","remark":"mine"}`)
+  expect reason.starts_with(`"classes[0].*": isn't known`)
+}
