@@ -1,34 +1,69 @@
-// sounds [--lesson NAME]
+// sounds FILE [--lesson NAME]
 //
-// A workbench for ordering speech sounds and end markers.
+// A workbench for ordering speech sounds and end markers. The work is saved in FILE as it changes.
 import cli
 import io
 import screen_io { ScreenIo }
+import system
 import terminal
 import extra/term_ui as ui
+import ./document
 import ./editor { Editor }
 import ./lessons { Lesson }
+import ./storage { Storage }
+import ./styles
 import ./view { App }
-import ./workbench { Workbench }
 
 // Orders speech sounds and end markers, so that every class can be named as one stretch.
 data Options {
-  lesson: Lesson?,  // start from ready-made classes
+  file: cli.File,   // where the work is kept. It's created if it's missing
+  lesson: Lesson?,  // begin a new FILE with ready-made classes
 }
 
-Options is cli.Cli { lesson as "--lesson" }
+Options is cli.Cli { file as "FILE", lesson as "--lesson" }
 
 // How long the program has to finish after a signal such as SIGTERM.
 const time_to_stop = 5s
+const save_interval = 250ms
+
+type SaveStatus = saved | changed_elsewhere | failed(Text)
+type State { app: App, storage: Storage, status: SaveStatus = :saved }
+
+fn State.save(edit self, overwrites: Bool = false) {
+  @status = :saved
+  @storage.save(@app.editor.bench, overwrites) catch e {
+    @status = match e {
+      storage.ChangedElsewhere(_) => :changed_elsewhere
+      io.Error(reason) => :failed("{reason}")
+    }
+  }
+}
+
+// The student can go on working while saves fail, and they're tried again.
+fn autosave(edit state: State) {
+  if ui.every("save", save_interval) { state.save() }
+  match state.status {
+    :saved => {}
+    :failed(reason) => ui.text("Not saved: {reason}", style: styles.problem)
+    :changed_elsewhere => {
+      ui.text(
+        "Not saved: something else changed the file. W overwrites it. To keep both, rename it.",
+        style: styles.problem,
+      )
+      if ui.is_pressed(:char('W')) { state.save(overwrites: true) }
+    }
+  }
+}
 
 // Takes over the terminal, runs the view until it ends, and then puts the terminal back.
-fn run_on_screen(edit app: App) -> ui.Ending {
+fn run_on_screen(edit state: State) -> ui.Ending {
+  // No key uses Alt, so Esc and a quick second key are read as two.
+  options = ui.Options { uses_alt: false }
   (ending, received) = terminal.full_screen(time_to_stop, screen => with ScreenIo = screen.io() {
-    ui.run(
-      edit app,
-      ui.Options { uses_alt: false },
-      (edit draft, edit provider) => with ui.View = edit provider { view.show(edit draft) },
-    )
+    ui.run(edit state, options, (edit draft, edit provider) => with ui.View = edit provider {
+      view.show(edit draft.app)
+      autosave(edit draft)
+    })
   })
 
   // If a signal stopped the program, it exits by that signal once main has returned.
@@ -38,14 +73,32 @@ fn run_on_screen(edit app: App) -> ui.Ending {
 
 fn main() -> u8 {
   options = cli.read<Options>("sounds") catch e { return cli.report(e) }
-  var app = App { editor: Editor(options.lesson?.workbench() else Workbench([], [])) }
-  ending = run_on_screen(edit app) catch e {
-    return io.report(1, "sounds: can't use the terminal: {e}")
+  (opened, bench) = storage.open(options.file.path(), options.lesson) catch e {
+    reason: LogLine = match e {
+      io.Error(problem) => "{problem}"
+      document.Invalid(invalid) => "can't read that file: {invalid.reason}"
+      storage.ChangedElsewhere(_) => "something else created that file just now"
+      storage.AlreadyBegun(_) => "that file already exists. To go on with it, leave out --lesson"
+    }
+
+    return io.report(1, "sounds: {reason}")
   }
 
-  // Save the user's work however it ended, but act on what they chose only after a quit.
-  match ending {
+  var state = State { app: App { editor: Editor(bench) }, storage: opened }
+  exit_code: u8 = match run_on_screen(edit state) {
     :quit => 0
     :interrupted => 130  // as a shell reports Ctrl-C
+  } catch e {
+    io.report(1, "sounds: can't use the terminal: {e}")
   }
+
+  state.save()
+  reason: LogLine = match state.status {
+    :saved => return exit_code
+    :changed_elsewhere => "something else changed the file"
+    :failed(problem) => "{system.unquoted_line(problem)}"
+  }
+
+  Console.print(document.encode(state.app.editor.bench.value))
+  io.report(1, "sounds: the work isn't saved, so it's printed above: {reason}")
 }

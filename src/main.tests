@@ -1,38 +1,186 @@
-// These tests run the real main on a fake terminal. Time is simulated, so waiting takes no time.
+// These tests run the real main on a simulated machine, where waiting takes no time.
 import sockets { FakeSignals }
-import system { FakeEnv, FakeLog, FakeStdin, FakeStdout }
+import system { FakeDisk, FakeEnv, FakeLog, FakeStdin, FakeStdout }
 import unix { FakeTerminal }
+import extra/tui
+import server/scenarios {
+  HostProcess, becomes_true, read_file, remove_file, run_command, set_disk_fault, start_command,
+  wait, write_file,
+}
+import ./helpers { written }
 
-with Env = FakeEnv.new(),
-  Log = FakeLog.new(),
-  Signals = FakeSignals.new(),
-  Stdin = FakeStdin { input: [], stays_open: true },
-  Stdout, Console = FakeStdout.new(),
-  Terminal = FakeTerminal.new()
+const begun = `{"rows":[{"sounds":"a i"}],"classes":[{"sounds":"a"}]}`
 
-test "q quits, and the terminal is put back" {
-  // If the q were lost, the program would rightly keep running.
-  run_as_written()
-  Stdin.after(1s, "m")
-  Stdin.after(2s, "q")
-  expect main() == 0 and Terminal.mode is :normal
-  expect Stdout.out.contains("Sounds in a Row")
+fn with_work(scene: fn()) {
+  scenarios.run(main, autostart: false, files: [("work.json", begun)], scene)
 }
 
-test "Ctrl-C isn't a success" {
-  run_as_written()
-  Stdin.after(1s, "\x03")
-  expect main() == 130
+fn screen(app: HostProcess) -> Text {
+  var pane = tui.Pane.new(80, 24, 0)
+  _ = pane.push(app.terminal_output().bytes)
+  pane.frame(0).text()
 }
 
-test "the terminal is put back after SIGTERM" {
-  run_as_written()  // If the signal were lost, the program would rightly keep running.
-  Signals.after(1s, :term)
-  _ = main()
-  expect Terminal.mode is :normal and Signals.exit_signal == :term
+// Types the keys, and waits for the screen to show the text.
+fn press(app: HostProcess, keys: Str, expected: Str) {
+  app.type_text(keys)
+  expect becomes_true(2s, () => screen(app).contains(expected))
 }
 
-test "it says so if there's no terminal" {
-  Terminal.attached = false
-  expect main() == 1 and Log.lines.any(line => line.contains("can't use the terminal"))
+fn launch(arguments: Str = "work.json") -> HostProcess {
+  app = start_command(arguments, has_terminal: true)
+  press(app, "", "Sounds in a Row")
+  app
+}
+
+fn quit(app: HostProcess) -> Int? {
+  app.type_text("q")
+  app.wait_for_exit(5s)
+}
+
+fn saved_rows(path: Str = "work.json") -> Text {
+  written(document.decode(read_file(path) else panic("the file is gone")).items)
+}
+
+test "a lesson is begun, saved and taken up again" with scenarios {
+  with_work(() => {
+    app = launch("new.json --lesson vowels")
+    app.type_text("\x1b[Fm")
+    expect quit(app) == 0 and saved_rows("new.json") == "a i u ṛ ḷ e ai o au [Ṇ]"
+    press(launch("new.json"), "", "3 of 9 named")
+  })
+}
+
+test "looking at a file doesn't change it" with scenarios {
+  with_work(() => {
+    app = launch()
+    press(app, "\x1b[C ", "Carrying i")
+    wait(1s)
+    expect quit(app) == 0 and read_file("work.json") == begun
+  })
+}
+
+test "the last edit survives Ctrl-C" with scenarios {
+  with_work(() => {
+    app = launch()
+    app.type_text("m\x03")
+    expect app.wait_for_exit(5s) == 130 and saved_rows() == "a [Ṇ] i"
+  })
+}
+
+test "the last edit survives a signal" with scenarios {
+  with_work(() => {
+    app = launch()
+    press(app, "m", "1 marker")
+    app.signal(each(:term, :hup))
+    expect app.wait_for_exit(5s) is not none and saved_rows() == "a [Ṇ] i"
+  })
+}
+
+test "an edit survives a power cut a second later" with scenarios {
+  with_work(() => {
+    press(launch(), "m", "1 marker")
+    wait(1s)
+    scenarios.power_loss()
+    expect saved_rows() == "a [Ṇ] i"
+  })
+}
+
+fn edit_with_faults(replay: Str) {
+  with_work(() => {
+    app = launch()
+    exit_code = simulate(replay: replay, () => {
+      app.type_text("m")
+      wait(300ms)
+      quit(app)
+    })
+
+    expect saved_rows() == "a [Ṇ] i" or (saved_rows() == "a i" and exit_code != 0)
+    expect not app.terminal_output().contains("something else")
+  })
+}
+
+test "whatever fails, the file has the work from before an edit or after it" with scenarios {
+  edit_with_faults("")
+}
+
+test "an interrupted save isn't mistaken for someone else's" with scenarios {
+  edit_with_faults("cancel(Disk.sync_yielding, 2), task_panic(Disk.sync, 1)")
+}
+
+test "a full disk is reported, and the save is tried again" with scenarios {
+  with_work(() => {
+    app = launch()
+    set_disk_fault(:full)
+    press(app, "m", "Not saved")
+    set_disk_fault(:ok)
+    wait(1s)
+    expect saved_rows() == "a [Ṇ] i" and not screen(app).contains("Not saved")
+  })
+}
+
+test "of two copies that edit at once, one saves and the other prints its work" with scenarios {
+  with_work(() => {
+    (marking, removing) = (launch(), launch())
+    simulate(only: [], () => {
+      marking.type_text("mq")
+      removing.type_text("xq")
+      wait(10s)
+    })
+
+    marking_won = marking.exit_code() == 0
+    (winner, loser) = if marking_won { (marking, removing) } else { (removing, marking) }
+    expect winner.exit_code() == 0 and loser.exit_code() == 1
+    expect saved_rows() == if marking_won { "a [Ṇ] i" } else { "i" }
+    expect loser.terminal_output().contains(`"sounds": "i"`)
+  })
+}
+
+test "a file that was changed elsewhere is kept, until W is pressed or it's moved" with scenarios {
+  with_work(() => {
+    app = launch()
+    write_file("work.json", "theirs")
+    press(app, "m", "something else changed the file")
+    expect read_file("work.json") == "theirs"
+
+    if each(true, false) { app.type_text("W") } else { remove_file("work.json") }
+    expect quit(app) == 0 and saved_rows() == "a [Ṇ] i"
+  })
+}
+
+test "it doesn't start on a damaged file, or put a lesson over work" with scenarios {
+  with_work(() => {
+    write_file("damaged.json", "[")
+    (arguments, message) = each(
+      ("damaged.json", "can't read that file"),
+      ("work.json --lesson panini", "already exists"),
+      ("nowhere/work.json", "no such file"),
+      ("work.json", "can't use the terminal"),
+    )
+
+    result = run_command(arguments)
+    expect result.exit_code == 1 and result.stderr.contains(message)
+    expect read_file("work.json") == begun and read_file("damaged.json") == "["
+  })
+}
+
+test "the terminal is put back after q, and after SIGTERM"
+    with Env = FakeEnv { vars: Map(), arguments: ["work.json"] },
+      Fs, Disk, FileInfo, FileControl = FakeDisk.new(),
+      Log = FakeLog.new(),
+      Signals = FakeSignals.new(),
+      Stdin = FakeStdin { input: [], stays_open: true },
+      Stdout, Console = FakeStdout.new(),
+      Terminal = FakeTerminal.new() {
+  run_as_written()  // If the key or the signal were lost, the program would rightly keep running.
+  if each(true, false) {
+    Stdin.after(1s, "q")
+    expect main() == 0
+  } else {
+    Signals.after(1s, :term)
+    _ = main()
+    expect Signals.exit_signal == :term
+  }
+
+  expect Terminal.mode is :normal and Stdout.out.contains("Sounds in a Row")
 }

@@ -1,0 +1,52 @@
+// Keeps a workbench in its file, without overwriting what someone else has put there.
+import io
+import ./document
+import ./lessons { Lesson }
+import ./workbench { Workbench }
+
+pub type Storage {
+  path: Path,
+  // What the file is known to hold. It's none after a save has failed.
+  saved: Frozen<Workbench>?,
+  // The contents that may be replaced. A save that fails may still have reached the file, so after
+  // one there are two.
+  replaceable: List<List<u8>>,
+}
+
+pub data AlreadyBegun {}
+pub data ChangedElsewhere {}
+
+// Reads the file, or creates it if it's missing. A lesson can only be begun in a new file.
+pub fn open(take path: Path, lesson: Lesson?) -> (Storage, Workbench) {
+  existing: List<u8>? = io.read(path) catch io.Error { reason: :missing, .. } { none }
+  if existing is some(contents) {
+    if lesson is not none { fail AlreadyBegun {} }
+    bench = document.decode(contents)
+    return (Storage { path, saved: Frozen.of(bench), replaceable: [contents] }, bench)
+  }
+
+  bench = lesson?.workbench() else Workbench([], [])
+  var storage = Storage { path, saved: none, replaceable: [] }
+  storage.save(Frozen.of(bench))
+  (storage, bench)
+}
+
+// Saves the workbench if it has changed.
+pub fn Storage.save(edit self, bench: Frozen<Workbench>, overwrites: Bool = false) {
+  if @saved == some(bench) { return }
+  @saved = none
+  contents = document.encode(bench.value).into_bytes()
+  io.update(copy @path, wait: 1s, found => {
+    if found is some(current) {
+      // The file already has these contents if a signal interrupted this same save at its end.
+      is_ours = @replaceable.has(current) or current == contents
+      if not is_ours and not overwrites { fail ChangedElsewhere {} }
+      @replaceable = [current]
+    }
+
+    @replaceable.push_unique(contents)
+    contents
+  })
+
+  (@saved, @replaceable) = (bench, [contents])
+}
