@@ -3,12 +3,19 @@ import extra/term_ui as ui
 import ./class_view
 import ./editor { Editor }
 import ./forms { Form }
+import ./help
 import ./rows_view
 import ./styles
 import ./symbol
 import ./workbench { Workbench }
 
-pub data App { editor: Editor, form: Form? = none }
+const welcome = """
+  Press c to enter a class that your grammar needs, such as a i u. Its sounds will appear in the rows.
+
+  Then order them, and press m to close a row with a marker.
+  """
+
+pub data App { editor: Editor, form: Form? = none, shows_help: Bool = false }
 
 pub fn show(edit app: App) {
   header(app.editor.bench.value)
@@ -20,16 +27,18 @@ pub fn show(edit app: App) {
     })
   })
 
-  ui.label(key_hints(app.editor), style: styles.quiet)
+  help.footer(app.editor)
 
   if ui.is_pressed(:char('c')) { app.form = Form { purpose: :new_class } }
   if ui.is_pressed(:char('n')) { app.editor.step_class(:forward) }
   if ui.is_pressed(:char('p')) { app.editor.step_class(:back) }
   if ui.is_pressed(:char('u')) { app.editor.undo() }
   if ui.is_pressed(:char('U')) { app.editor.redo() }
+  if ui.is_pressed(:char('?')) { app.shows_help = true }
   if ui.is_pressed(:char('q')) { ui.quit() }
 
   if edit app.form is some(form) and form.show(edit app.editor) { app.form = none }
+  if app.shows_help and help.page() { app.shows_help = false }
 }
 
 fn header(bench: Workbench) {
@@ -80,6 +89,8 @@ fn arranging_keys(edit editor: Editor) {
 fn classes_panel(edit app: App) {
   ui.panel("Classes", height: :fill, () => {
     bench = app.editor.bench
+    if bench.classes.is_empty() { ui.column(padding: (1, 1), () => ui.text(welcome)) }
+
     selected = ui.list("classes", bench.classes.size, app.editor.selected, at => {
       class_view.summary(bench.classes[at], bench.verdicts[at])
     })
@@ -103,12 +114,4 @@ fn details_panel(editor: Editor) {
       class_view.details(editor.bench.items, class, editor.bench.verdicts[editor.selected])
     })
   })
-}
-
-fn key_hints(editor: Editor) -> Text {
-  if editor.is_carrying() and editor.current_item() is some(item) {
-    return "Carrying {item.symbol()}:  arrows move it  Space put down  Esc put back"
-  }
-
-  "Space pick up  r repeat  m marker  x remove  < > move row"
 }

@@ -140,3 +140,55 @@ test "a form says what's wrong, and Esc leaves it with nothing changed" {
   expect student.rows_after(escape) == "a" and student.app.form is none
   expect student.app.editor.bench.classes.is_empty()
 }
+
+test "an empty workbench says how to begin, and the keys shown follow the focus" {
+  var student = Student(Workbench([], []))
+  expect has_in_order(student.press(""), ["Press c", "< > move row", "q quit"])
+  screen = student.press("ca\r\t")
+  expect screen.contains("↑ ↓ choose") and not screen.contains("Press c")
+  expect student.press("\t").contains("↑ ↓ scroll")
+}
+
+test "all of the help fits on the screen, and keys don't edit behind it" {
+  var student = Student(Workbench(helpers.items_from("a"), []))
+  expect has_in_order(student.press("?x"), ["A sound and a later marker", "Esc close"])
+  expect student.rows_after(each(escape, "?", "q")) == "a"
+  expect not student.app.shows_help and not student.session.has_quit()
+}
+
+const strokes: [Str] = [
+  up,
+  down,
+  left,
+  right,
+  home,
+  end,
+  escape,
+  " ",
+  "\r",
+  "\t",
+  "r",
+  "m",
+  "x",
+  "<",
+  ">",
+  "e",
+  "n",
+  "p",
+  "u",
+  "U",
+  "?",
+  "c",
+  "ca i\r",
+  "ci u\tअ\r",
+  "sक् a\r",
+]
+
+test "no keys break the view, on a screen of any size" (choices: List<u8>, columns: u8, rows: u8) {
+  var student = Student(Workbench([], []), size: (columns, rows / 4))
+  for choice in choices { _ = student.press(strokes[choice % strokes.size]) }
+
+  student.session.resize((80, 24))
+  bench = student.app.editor.bench
+  expect student.press("").contains("{bench.named_count()} of {bench.classes.size} named")
+}
