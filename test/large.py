@@ -1,0 +1,69 @@
+#!/usr/bin/env python3
+"""Edits work far larger than any language needs in the built program, and checks what it saves."""
+import fcntl
+import json
+import os
+import pty
+import signal
+import struct
+import subprocess
+import termios
+import time
+
+RIGHT = "\x1b[C"
+END = "\x1b[F"
+
+signal.alarm(120)  # A hang fails the test.
+
+
+def edit(work, keys):
+    """Opens the work, types the keys, quits, and returns what was saved."""
+    with open("work.json", "w", encoding="utf-8") as file:
+        json.dump(work, file)
+
+    started = time.monotonic()
+    keyboard, terminal = pty.openpty()
+    fcntl.ioctl(terminal, termios.TIOCSWINSZ, struct.pack("4H", 24, 80, 0, 0))
+    command = [os.environ["PROGRAM"], "work.json"]
+    program = subprocess.Popen(command, stdin=terminal, stdout=terminal)
+    os.close(terminal)
+
+    screen = b""
+    while b"named" not in screen:
+        screen += os.read(keyboard, 4096)
+    os.write(keyboard, (keys + "q").encode())
+    try:
+        while os.read(keyboard, 4096):
+            pass
+    except OSError:
+        pass  # The program has closed the terminal.
+
+    assert program.wait() == 0
+    print(f"{time.monotonic() - started:.2f} s")
+    with open("work.json", encoding="utf-8") as file:
+        return json.load(file)
+
+
+def sounds(first, end):
+    return " ".join(f"s{number}" for number in range(first, end))
+
+
+# 400 sounds and 400 classes, one from each sound to the end. Carrying the first sound past four
+# others makes it intrude on their classes.
+saved = edit(
+    {
+        "rows": [{"sounds": sounds(at, at + 5), "marker": f"M{at}"} for at in range(0, 400, 5)],
+        "classes": [{"sounds": sounds(at, 400)} for at in range(400)],
+    },
+    " " + RIGHT * 4,
+)
+assert [each.get("intruders") for each in saved["classes"]] == [None] + ["s0"] * 4 + [None] * 395
+assert sum(len(each["abbreviations"]) for each in saved["classes"]) == 396
+
+# Someone leans on the r key, for a sound and then for its marker.
+saved = edit(
+    {"rows": [{"sounds": "a", "marker": "K"}], "classes": [{"sounds": "a"}]},
+    "r" * 49 + " " + END + "r" * 49,
+)
+assert saved["repeats"] == 49
+assert len(saved["classes"][0]["abbreviations"][0]["readings"]) == 50 * 50
