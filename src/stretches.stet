@@ -34,16 +34,56 @@ pub fn sounds_in(items: [Item], stretch: Stretch) -> Set<Symbol> {
 pub fn find_exact(items: [Item], class: Set<Symbol>) -> List<Stretch> {
   claim every stretch: Stretch { result.has(stretch) == holds_exactly(items, stretch, class) }
 
-  var found = List<Stretch>()
+  // If no such stretch starts at one of the class's sounds, a later start only leaves out more. So
+  // the search rests from that dead end until the next sound that isn't in the class.
+  var found = List<Stretch>(), dead_end: Size? = none
   for first in 0..items.size {
     invariant every stretch: Stretch {
       found.has(stretch) == (stretch.first < first and holds_exactly(items, stretch, class))
     }
 
-    found.append(find_exact_from(items, class, first))
+    invariant if dead_end is some(start) {
+      start < first
+        and items[start] is :sound(_)
+        and (every marker: Size {
+          not holds_exactly(items, Stretch { first: start, marker }, class)
+        })
+        and every at in start..first {
+          if items[at] is :sound(sound) { class.has(sound) }
+        }
+    }
+
+    :sound(sound) = items[first] else continue
+    if not class.has(sound) {
+      prove every marker: Size {
+        if marker > first { holds(items, Stretch { first, marker }, sound) }
+      }
+
+      dead_end = none
+    } else if dead_end is some(start) {
+      prove every marker: Size { not holds_exactly(items, Stretch { first, marker }, class) } by {
+        can_start_earlier(items, class, Stretch { first, marker }, start)
+      }
+    } else {
+      from_here = find_exact_from(items, class, first)
+      if from_here.is_empty() { dead_end = first }
+      found.append(from_here)
+    }
   }
 
   found
+}
+
+// A stretch still holds exactly its class if it's extended back over the class's own sounds.
+proof fn can_start_earlier(items: [Item], class: Set<Symbol>, stretch: Stretch, start: Size) {
+  require start < stretch.first < items.size, items[start] is :sound(_)
+  require every at in start..stretch.first {
+    if items[at] is :sound(sound) { class.has(sound) }
+  }
+
+  claim if holds_exactly(items, stretch, class) {
+    holds_exactly(items, Stretch { first: start, marker: stretch.marker }, class)
+  }
 }
 
 fn find_exact_from(items: [Item], class: Set<Symbol>, first: Size) -> List<Stretch> {
