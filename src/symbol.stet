@@ -9,7 +9,7 @@ pub data Unprintable {}
 
 fn is_symbol(text: Str) -> Bool {
   not text.is_empty()
-    and text.chars.all(char => unicode.is_printable(char) and not char.is_space())
+    and text.chars.all(char => unicode.is_printable(char) and not char.is_space() and char != ',')
     and text == normalized(text)
 }
 
@@ -26,10 +26,10 @@ fn normalized(text: Str) -> Text {
 
 pub fn spaced(symbols: Set<Symbol>) -> Text { symbols.keys().join(" ") }
 
-// Reads symbols that are separated by spaces.
+// Reads symbols that are separated by spaces or commas.
 pub fn parse_all(text: Str) -> List<Symbol> {
   var symbols = List<Symbol>()
-  spelled = normalized(text)
+  spelled = normalized(text).replace(",", " ")
   for word in unicode.words(spelled) { symbols.push(Symbol.of(word) else fail Unprintable {}) }
   symbols
 }
@@ -52,5 +52,5 @@ pub fn parse_typed(typed: Str) -> List<Symbol> {
     }
   }
 
-  parse_all(text.replace(",", " "))
+  parse_all(text)
 }

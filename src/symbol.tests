@@ -15,7 +15,10 @@ test "accents can be typed on a plain keyboard" {
   expect parse_typed("k. .k aa") == ["k.", ".k", "aa"]
 }
 
-test "commas separate typed sounds" { expect parse_typed("a, i,u") == ["a", "i", "u"] }
+test "commas separate sounds, whether they're typed or in a file" {
+  expect parse_typed("a, i,u") == ["a", "i", "u"]
+  expect parse_all("a, i,u") == ["a", "i", "u"]
+}
 
 test "whatever is typed reads back from its own spelling" (typed: Text) {
   symbols = parse_typed(typed) catch Unprintable(_) { return }
