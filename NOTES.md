@@ -19,3 +19,22 @@
 5. Moving a sound or a marker never loses, adds or reorders anything else.
 6. The names and the count of repeats, on the screen and in the file, are those of the rows there.
 7. My work comes back as I left it, and is never lost or overwritten without my being told.
+
+## Other rules that a user would notice
+- A class is a set of at least one sound. Its title is optional, and two classes may be alike.
+- Sounds after the last marker are in an open row. They're in no stretch, and that row stays last.
+- Changing or removing a class takes no sound out of the rows. Respelling a sound changes only that
+  copy, and no class.
+- Capitals matter. How an accent was encoded doesn't, and invisible characters are dropped. A comma
+  separates sounds, as a space does.
+- A new marker is the first of Pāṇini's that's free. After those come Ṇ2, K2 and so on.
+- In a name, a Sanskrit consonant in Latin letters takes an *a* (haL), and one in Devanagari loses its
+  virāma (हल्). Names are told apart by their sound and marker, even if two come out spelled alike.
+- Undo goes back to when the program was started. A carry is one step, and a sound that's being
+  carried is saved where it is.
+- An edit is saved within a quarter of a second, and on the way out. Just looking doesn't touch the file.
+- The abbreviations, intruders and count in a file are ignored when it's opened, and worked out again.
+  A damaged file, or one with an unknown field, is refused and left alone. So is `--lesson` with a
+  file that exists.
+- If a save fails, the screen says so and it's tried again. A file that something else has changed is
+  overwritten only after `W`. Work that's still unsaved at the end is printed, and the exit code is 1.
