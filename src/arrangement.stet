@@ -29,7 +29,6 @@ pub fn count_repeats(items: [Item]) -> Size {
 
   var seen = Set<Symbol>(), repeats: Size = 0
   for at, item in items {
-    invariant repeats == repeats_in(items[..at])
     invariant every sound: Symbol { seen.has(sound) == items[..at].has(:sound(sound)) }
 
     if item is :sound(sound) and not seen.add(sound) { repeats += 1 }

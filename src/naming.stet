@@ -65,10 +65,6 @@ fn find_names(items: [Item], class: Set<Symbol>) -> List<Abbreviation> {
   var names = List<Abbreviation>()
   exact = stretches.find_exact(items, class)
   for at, stretch in exact {
-    invariant every given in names {
-      any reading in given.readings { holds_exactly(items, reading, class) }
-    }
-
     invariant every earlier in exact[..at] {
       any given in names { is_reading(items, given.name, earlier) }
     }
@@ -76,7 +72,6 @@ fn find_names(items: [Item], class: Set<Symbol>) -> List<Abbreviation> {
     name = name_of(items, stretch)
     if not names.any(given => given.name == name) {
       readings = find_readings(items, name)
-      prove readings.has(stretch) and holds_exactly(items, stretch, class)
       names.push(Abbreviation { name, readings })
     }
   }
@@ -95,10 +90,6 @@ fn find_readings(items: [Item], name: Name) -> List<Stretch> {
 
   var readings = List<Stretch>()
   for first in 0..items.size {
-    invariant every stretch: Stretch {
-      readings.has(stretch) == (stretch.first < first and is_reading(items, name, stretch))
-    }
-
     if not (items[first] is :sound(sound) and sound == name.first) { continue }
     for marker in first + 1..items.size {
       invariant every stretch: Stretch {

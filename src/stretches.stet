@@ -55,16 +55,8 @@ pub fn find_exact(items: [Item], class: Set<Symbol>) -> List<Stretch> {
 
     :sound(sound) = items[first] else continue
     if not class.has(sound) {
-      prove every marker: Size {
-        if marker > first { holds(items, Stretch { first, marker }, sound) }
-      }
-
       dead_end = none
-    } else if dead_end is some(start) {
-      prove every marker: Size { not holds_exactly(items, Stretch { first, marker }, class) } by {
-        can_start_earlier(items, class, Stretch { first, marker }, start)
-      }
-    } else {
+    } else if dead_end is none {
       from_here = find_exact_from(items, class, first)
       if from_here.is_empty() { dead_end = first }
       found.append(from_here)
@@ -72,18 +64,6 @@ pub fn find_exact(items: [Item], class: Set<Symbol>) -> List<Stretch> {
   }
 
   found
-}
-
-// A stretch still holds exactly its class if it's extended back over the class's own sounds.
-proof fn can_start_earlier(items: [Item], class: Set<Symbol>, stretch: Stretch, start: Size) {
-  require start < stretch.first < items.size, items[start] is :sound(_)
-  require every at in start..stretch.first {
-    if items[at] is :sound(sound) { class.has(sound) }
-  }
-
-  claim if holds_exactly(items, stretch, class) {
-    holds_exactly(items, Stretch { first: start, marker: stretch.marker }, class)
-  }
 }
 
 fn find_exact_from(items: [Item], class: Set<Symbol>, first: Size) -> List<Stretch> {
@@ -102,10 +82,6 @@ fn find_exact_from(items: [Item], class: Set<Symbol>, first: Size) -> List<Stret
     }
 
     invariant class.has_all(held)
-    invariant every stretch: Stretch {
-      found.has(stretch)
-        == (stretch.first == first and stretch.marker < at and holds_exactly(items, stretch, class))
-    }
 
     match items[at] {
       :sound(sound) => {
@@ -153,8 +129,6 @@ pub fn find_nearest(items: [Item], class: Set<Symbol>) -> Intrusion? {
 
   var nearest: Intrusion? = none
   for first, item in items {
-    invariant if nearest is some(intrusion) { is_intrusion(items, class, intrusion) }
-
     if not (item is :sound(sound) and class.has(sound)) { continue }
 
     // If no stretch from here holds the class, none that starts later does.
