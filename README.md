@@ -41,15 +41,15 @@ For any rows and classes, as the program works them out:
 - A class gets a name only if a reading of that name holds exactly its sounds, and it gets every such name.
 - A marker never counts as a member, even if it's spelled like a sound.
 - Each of a class's names comes with all of its readings, and no others.
-- A class's intruders are exactly the other sounds in a stretch that holds all of the class.
+- The sounds reported as intruders are exactly the others in a stretch that holds all of the class.
 - The names, the intruders and the count of repeats are never out of date with the rows.
 - Moving a sound or marker to a given place leaves the rest in their order, and exchanging two rows
   loses and adds nothing.
 
 ## What's only tested
 
-- That the stretch shown for an unnamed class has the fewest intruders, and which sounds are reported
-  as outside every stretch. Both are compared with a plain model.
+- Finding the stretch with the fewest intruders for an unnamed class, or else which of its sounds are
+  outside every stretch. Both are compared with a plain model.
 - How names are spelled. Pāṇini's rows give his classes their 41 traditional names.
 - Drawing all of this on the screen, where each key moves things, the other edits, and undo.
 - Saving and opening, including power cuts, a full disk and two copies of the program on one file.
