@@ -74,7 +74,10 @@ fn model_verdict(items: [Item], class: Members) -> Verdict {
   :intruded(Intrusion { stretch: best.stretch, intruders: best.sounds.difference(class) })
 }
 
-test "verdicts match the model" (small: List<SmallItem>, member: Letter, others: List<Letter>) {
+// The model's time can grow with the fourth power of the size.
+type ModelItems = List<SmallItem> where it.size <= 80
+
+test "verdicts match the model" (small: ModelItems, member: Letter, others: List<Letter>) {
   items = small.map(one => one.item())
   class: Members = Set.of((others + [member]).map(letter => letter.symbol()))
   expect judge(items, class) == model_verdict(items, class)

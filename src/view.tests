@@ -184,7 +184,10 @@ const strokes: [Str] = [
   "sक् a\r",
 ]
 
-test "no keys break the view, on a screen of any size" (choices: List<u8>, columns: u8, rows: u8) {
+// Every edit judges every class, so thousands of keys take too long. test/large.py has large work.
+type Choices = List<u8> where it.size <= 200
+
+test "no keys break the view, on a screen of any size" (choices: Choices, columns: u8, rows: u8) {
   var student = Student(Workbench([], []), size: (columns, rows / 4))
   for choice in choices { _ = student.press(strokes[choice % strokes.size]) }
 

@@ -67,3 +67,10 @@ saved = edit(
 )
 assert saved["repeats"] == 49
 assert len(saved["classes"][0]["abbreviations"][0]["readings"]) == 50 * 50
+
+# One more class is entered after 2,500.
+saved = edit(
+    {"rows": [{"sounds": "a i", "marker": "K"}], "classes": [{"sounds": "a i"}] * 2500},
+    "ci\r",
+)
+assert [each["abbreviations"][0]["name"] for each in saved["classes"]] == ["aK"] * 2500 + ["iK"]
