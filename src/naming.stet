@@ -1,6 +1,8 @@
 // Decides which names a class has, and how each of them can be read.
 import ./arrangement { Item }
-import ./stretches { Intrusion, Stretch, holds_exactly, is_intrusion, is_stretch }
+import ./stretches {
+  Intrusion, Stretch, are_unplaced, holds_all, holds_exactly, is_nearest, is_stretch,
+}
 import ./symbol { Symbol }
 
 pub type Members = Set<Symbol> where not it.is_empty()
@@ -45,8 +47,11 @@ pub spec fn is_verdict_on(items: [Item], class: Set<Symbol>, verdict: Verdict) -
   has_no_name = every stretch: Stretch { not holds_exactly(items, stretch, class) }
   match verdict {
     :named(names) => names.size > 0 and are_names_of(items, class, names)
-    :intruded(intrusion) => has_no_name and is_intrusion(items, class, intrusion)
-    :unplaced(_) => has_no_name
+    :intruded(intrusion) => has_no_name and is_nearest(items, class, intrusion)
+    :unplaced(sounds) => {
+      none_holds_it = every stretch: Stretch { not holds_all(items, stretch, class) }
+      none_holds_it and not sounds.is_empty() and are_unplaced(items, class, sounds)
+    }
   }
 }
 
