@@ -21,18 +21,20 @@ pub spec fn is_reading(items: [Item], name: Name, stretch: Stretch) -> Bool {
     and items[stretch.marker] == :marker(name.marker)
 }
 
+pub spec fn are_readings_of(items: [Item], name: Name, readings: [Stretch]) -> Bool {
+  readings.all_distinct(stretch => stretch)
+    and every stretch: Stretch { readings.has(stretch) == is_reading(items, name, stretch) }
+}
+
 // **Exact names.** A class has a name when one of that name's readings holds exactly its sounds.
 // **All readings.** The name comes with every way to read it.
+// **Once each.** No name or reading is listed twice, so the size of a list is a true count.
 pub spec fn are_names_of(items: [Item], class: Set<Symbol>, names: [Abbreviation]) -> Bool {
   each_is_exact = every given in names {
     any reading in given.readings { holds_exactly(items, reading, class) }
   }
 
-  has_all_readings = every given in names {
-    every stretch: Stretch {
-      given.readings.has(stretch) == is_reading(items, given.name, stretch)
-    }
-  }
+  has_all_readings = every given in names { are_readings_of(items, given.name, given.readings) }
 
   none_is_missed = every stretch: Stretch {
     if holds_exactly(items, stretch, class) {
@@ -40,7 +42,7 @@ pub spec fn are_names_of(items: [Item], class: Set<Symbol>, names: [Abbreviation
     }
   }
 
-  each_is_exact and has_all_readings and none_is_missed
+  each_is_exact and has_all_readings and none_is_missed and names.all_distinct(given => given.name)
 }
 
 pub spec fn is_verdict_on(items: [Item], class: Set<Symbol>, verdict: Verdict) -> Bool {
@@ -91,7 +93,7 @@ fn name_of(items: [Item], stretch: Stretch) -> Name {
 }
 
 fn find_readings(items: [Item], name: Name) -> List<Stretch> {
-  claim every stretch: Stretch { result.has(stretch) == is_reading(items, name, stretch) }
+  claim are_readings_of(items, name, result)
 
   var readings = List<Stretch>()
   for first in 0..items.size {
