@@ -47,9 +47,58 @@ pub spec fn repeats_in(items: [Item]) -> Int {
 // open, which only the final row can be.
 pub data Row { start: Size, end: Size }
 
+// **Whole rows.** The rows follow one another from the first item to the last, so each item is in
+// just one of them. A marker ends its row, and nothing else does but the end of the items.
+pub spec fn are_rows_of(items: [Item], rows: [Row]) -> Bool {
+  start_of_row(rows, rows.size) == items.size and every index, row in rows {
+    row.start == start_of_row(rows, index) and is_row(items, row)
+  }
+}
+
+pub spec fn start_of_row(rows: [Row], index: Int) -> Int {
+  if 0 < index <= rows.size { rows[index - 1].end } else { 0 }
+}
+
+pub spec fn is_row(items: [Item], row: Row) -> Bool {
+  row.start < row.end <= items.size
+    and (row.start == 0 or items[row.start - 1] is :marker(_))
+    and (row.end == items.size or items[row.end - 1] is :marker(_))
+    and every at in row.start..row.end - 1 { items[at] is :sound(_) }
+}
+
+pub spec fn markers_before(items: [Item], at: Int) -> Int {
+  if 0 <= at <= items.size { items[..at].count(item => item is :marker(_)) } else { 0 }
+}
+
 pub fn rows_of(items: [Item]) -> List<Row> {
+  claim are_rows_of(items, result)
+
+  // A row's position is what `row_at` gives for each of its items.
+  claim every index, row in result {
+    every at in row.start..row.end { markers_before(items, at) == index }
+  }
+
   var rows = List<Row>(), start: Size = 0
   for at, item in items {
+    invariant start == start_of_row(rows, rows.size) and start <= at
+    invariant if at == items.size {
+      start == at
+    } else {
+      markers_before(items, at) == rows.size and (start == 0 or items[start - 1] is :marker(_))
+    }
+
+    invariant every open in start..at {
+      items[open] is :sound(_) and markers_before(items, open) == rows.size
+    }
+
+    invariant every index, row in rows {
+      row.start == start_of_row(rows, index) and is_row(items, row)
+    }
+
+    invariant every index, row in rows {
+      every inside in row.start..row.end { markers_before(items, inside) == index }
+    }
+
     if item is :marker(_) or at == items.size - 1 {
       rows.push(Row { start, end: at + 1 })
       start = at + 1
@@ -62,6 +111,8 @@ pub fn rows_of(items: [Item]) -> List<Row> {
 // Returns which row has the item at this position, counting from 0.
 pub fn row_at(items: [Item], at: Size) -> Size {
   require at < items.size
+
+  claim result == markers_before(items, at)
 
   items[..at].count(item => item is :marker(_))
 }
