@@ -117,22 +117,57 @@ pub fn row_at(items: [Item], at: Size) -> Size {
   items[..at].count(item => item is :marker(_))
 }
 
+pub proof fn row_is_found(items: [Item], rows: [Row], at: Size) {
+  require are_rows_of(items, rows), at < items.size
+
+  claim any row in rows { row.start <= at < row.end }
+}
+
+pub proof fn rows_are_apart(items: [Item], one: Row, other: Row) {
+  require is_row(items, one), is_row(items, other)
+
+  claim one == other or one.end <= other.start or other.end <= one.start
+}
+
+// **A move changes nothing else.** The other items are all there, in the order that they had.
+pub spec fn is_moved(before: [Item], from: Size, to: Size, after: [Item]) -> Bool {
+  after.size == before.size
+    and from < before.size
+    and to < after.size
+    and after[to] == before[from]
+    and after[..to] + after[to + 1..] == before[..from] + before[from + 1..]
+}
+
 // Takes out the item at `from`, and puts it back so that it's at `to`.
 pub fn move_item(edit items: List<Item>, from: Size, to: Size) {
   require from < items.size, to < items.size
 
-  // **A move changes nothing else.**
-  claim items.size == old items.size and items[to] == (old items)[from]
-  claim items[..to] + items[to + 1..] == (old items)[..from] + (old items)[from + 1..]
+  claim is_moved(old items, from, to, items)
 
   item = items.remove(from)
   items.insert(to, item)
+}
+
+// **An exchange changes nothing else.** Each row keeps its order, and the other items stay put.
+pub spec fn is_exchanged(before: [Item], upper: Row, lower: Row, after: [Item]) -> Bool {
+  upper.start <= upper.end
+    and upper.end == lower.start
+    and lower.start <= lower.end <= before.size
+    and after.size == before.size
+    and every at, item in before { after[position_after_exchange(at, upper, lower)] == item }
+}
+
+pub spec fn position_after_exchange(at: Int, upper: Row, lower: Row) -> Int {
+  if upper.start <= at < upper.end { return at + (lower.end - lower.start) }
+  if lower.start <= at < lower.end { return at - (upper.end - upper.start) }
+  at
 }
 
 // Exchanges a row with the one after it.
 pub fn swap_rows(edit items: List<Item>, upper: Row, lower: Row) {
   require upper.start <= upper.end, upper.end == lower.start, lower.start <= lower.end <= items.size
 
+  claim is_exchanged(old items, upper, lower, items)
   claim is_permutation(items, old items)
 
   var swapped = copy items[..upper.start]

@@ -1,5 +1,7 @@
 // What a student can do to a workbench, with undo. This module knows nothing about the screen.
-import ./arrangement { Item, Row, row_at, rows_of }
+import ./arrangement {
+  Item, Row, is_exchanged, is_moved, is_row, position_after_exchange, row_at, rows_of,
+}
 import ./symbol { Symbol }
 import ./workbench { Class, Workbench }
 
@@ -31,6 +33,14 @@ pub fn Editor.is_carrying(self) -> Bool { @before_carry is not none }
 
 // Moves the cursor, and takes along the item that's being carried.
 pub fn Editor.go(edit self, motion: Motion) {
+  // **A move changes nothing else,** whichever key made it.
+  claim identical(@bench.classes, old @bench.classes)
+  claim if old @is_carrying() and not (old @bench.items).is_empty() {
+    is_moved(old @bench.items, old @cursor, @cursor, @bench.items)
+  } else {
+    @bench.items == old @bench.items
+  }
+
   if @bench.items.is_empty() { return }
   if @is_carrying() {
     var items = copy @bench.items
@@ -123,16 +133,57 @@ fn position_after_removal(at: Size, remaining: Size) -> Size {
   if at == remaining and at > 0 { at - 1 } else { at }
 }
 
+// These are two closed rows, one after the other, and the cursor is in the one that's to move.
+spec fn are_rows_to_exchange(
+  items: [Item],
+  cursor: Size,
+  direction: Direction,
+  upper: Row,
+  lower: Row,
+) -> Bool {
+  moved = if direction is :back { lower } else { upper }
+  is_row(items, upper)
+    and is_row(items, lower)
+    and upper.end == lower.start
+    and items[lower.end - 1] is :marker(_)
+    and moved.start <= cursor < moved.end
+}
+
 // Exchanges the cursor's row with its neighbor. An open row stays last, because anywhere else it
 // would run into the next.
 pub fn Editor.move_row(edit self, direction: Direction) {
+  claim identical(@bench.classes, old @bench.classes)
+  claim every upper: Row, lower: Row {
+    if are_rows_to_exchange(old @bench.items, old @cursor, direction, upper, lower) {
+      is_exchanged(old @bench.items, upper, lower, @bench.items)
+        and @cursor == position_after_exchange(old @cursor, upper, lower)
+    }
+  }
+
+  claim (@bench.items == old @bench.items and @cursor == old @cursor)
+    or any upper: Row, lower: Row {
+      are_rows_to_exchange(old @bench.items, old @cursor, direction, upper, lower)
+    }
+
   if @bench.items.is_empty() { return }
   var items = copy @bench.items
   rows = rows_of(items)
   row = row_at(items, @cursor)
+  proof arrangement.row_is_found(items, rows, @cursor)
+  prove row < rows.size and rows[row].start <= @cursor < rows[row].end
   other: Row = rows.get(row + direction.step) else return
   (upper, lower) = if direction is :back { (other, rows[row]) } else { (rows[row], other) }
+  prove every above: Row, below: Row {
+    if are_rows_to_exchange(items, @cursor, direction, above, below) {
+      above == upper and below == lower
+    }
+  } by {
+    arrangement.rows_are_apart(items, above, upper)
+    arrangement.rows_are_apart(items, below, lower)
+  }
+
   if items[lower.end - 1] is :sound(_) { return }
+  prove are_rows_to_exchange(items, @cursor, direction, upper, lower)
 
   before = @begin_edit()
   arrangement.swap_rows(edit items, upper, lower)

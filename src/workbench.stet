@@ -25,6 +25,8 @@ pub type Workbench {
   claim @repeats == arrangement.repeats_in(@items)
 
 pub fn Workbench.new(take items: List<Item>, take classes: List<Class>) -> Workbench {
+  claim result.items == old items and identical(result.classes, old classes)
+
   verdicts = classes.map(class => naming.judge(items, class.members))
   repeats = arrangement.count_repeats(items)
   Workbench { items, classes, verdicts, repeats }
