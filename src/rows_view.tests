@@ -1,4 +1,4 @@
-import ./helpers { items_from, sounds_from }
+import ./helpers { Letter, SmallItem, items_from, sounds_from }
 import ./workbench { Class, Workbench }
 
 fn editor_with(rows: Str, class: Str) -> Editor {
@@ -31,4 +31,71 @@ test "the stretch is underlined, with members in bold and intruders in red" {
   expect cells_where(editor, style => style.underline) == "a i [K] u [C]"
   expect cells_where(editor, style => style.bold) == "a u"
   expect cells_where(editor, style => style.color is :red) == "i"
+}
+
+// Returns the words that should be drawn: each row's number, and then its items.
+fn model_words(items: [Item]) -> List<Text> {
+  var words = List<Text>(), rows = 0, is_row_open = false
+  for item in items {
+    if not is_row_open {
+      rows += 1
+      words.push("{rows}")
+    }
+
+    is_row_open = item is :sound(_)
+    star = if items.count(other => other == item) > 1 { "*" } else { "" }
+    words.push(if is_row_open { "{item.symbol()}{star}" } else { "[{item.symbol()}]" })
+  }
+
+  words
+}
+
+// These leave room for a row's number and one item.
+type Width = Int where 8 <= it <= 40
+type Height = Int where 1 <= it <= 8
+type FewItems = List<SmallItem> where it.size <= 60
+
+test "at any width, all of the rows are drawn" (small: FewItems, width: Width) {
+  items = small.map(one => one.item())
+  lines = drawn(Editor(Workbench(items, [])), (width, items.size))
+  expect lines.join(" ").words().list().join(" ") == model_words(items).join(" ")
+}
+
+test "at any size, the cursor brings each item into sight" (
+  small: FewItems,
+  width: Width,
+  height: Height,
+) {
+  items = small.map(one => one.item())
+  var editor = Editor(Workbench(items, []))
+  for word in model_words(items).filter(word => word.to_int() is none) {
+    var frame = Frame.new((width, height))
+    draw(edit frame, editor)
+    highlighted = frame.runs().flat_map(line => line.filter(run => run.style.reverse))
+    expect highlighted.map(run => run.text) == [word]
+    editor.go(:item(:forward))
+  }
+}
+
+test "what's underlined has the class, and what's red is what intrudes" (
+  small: FewItems,
+  one: Letter,
+  other: Letter,
+) {
+  items = small.map(listed => listed.item())
+  editor = editor_with(helpers.written(items), "{one.name} {other.name}")
+  (members, cells) = (editor.bench.classes[0].members, cells_of(editor))
+  var underlined = Set<Symbol>(), red = Set<Symbol>()
+  for at, item in items {
+    :sound(sound) = item else continue
+    if cells[at].style.underline { underlined.add(sound) }
+    if cells[at].style.color is :red { red.add(sound) }
+    expect cells[at].style.bold == members.has(sound)
+  }
+
+  match editor.bench.verdicts[0] {
+    :named(_) => expect underlined == members and red.is_empty()
+    :intruded(intrusion) => expect underlined == members.union(red) and red == intrusion.intruders
+    :unplaced(_) => expect underlined.is_empty() and red.is_empty()
+  }
 }
