@@ -1,8 +1,9 @@
 // Says in words what the arrangement does for a class.
 import extra/term_ui as ui
 import extra/tui { Run }
-import ./arrangement { Item, row_at }
+import ./arrangement { Item }
 import ./naming { Abbreviation, Verdict }
+import ./readings { Place }
 import ./stretches { Stretch }
 import ./styles
 import ./symbol { Symbol, spaced }
@@ -35,12 +36,12 @@ pub fn details(items: [Item], class: Class, verdict: Verdict) {
       count = given.readings.size
       says: Text = if count == 1 { "names this class" } else { "can be read in {count} ways" }
       ui.text("{given.name.spoken()} {says}:", style: styles.heading)
-      for stretch in given.readings { reading(items, class, stretch) }
+      for stretch in given.readings { show_reading(items, class, stretch) }
     }
     :intruded(intrusion) => {
       ui.text("Wanted: {spaced(class.members)}")
       ui.text("No name. The nearest stretch is:", style: styles.heading)
-      reading(items, class, intrusion.stretch)
+      show_reading(items, class, intrusion.stretch)
     }
     :unplaced(sounds) => {
       ui.text("Wanted: {spaced(class.members)}")
@@ -53,22 +54,22 @@ pub fn details(items: [Item], class: Class, verdict: Verdict) {
 }
 
 // Shows where a stretch runs, what it holds, and how that differs from the class.
-fn reading(items: [Item], class: Class, stretch: Stretch) {
-  held = stretches.sounds_in(items, stretch)
-  sign = if held == class.members { '✓' } else { '✗' }
-  ui.text("{sign} {place(items, stretch.first)} to {place(items, stretch.marker)}")
+fn show_reading(items: [Item], class: Class, stretch: Stretch) {
+  reading = readings.describe(items, class.members, stretch)
+  sign = if reading.is_exact { '✓' } else { '✗' }
+  ui.text("{sign} {place(reading.from)} to {place(reading.to)}")
   ui.column(padding: (2, 0), () => {
-    ui.styled_text(held.map(sound => Run {
+    ui.styled_text(reading.sounds.map(sound => Run {
       text: "{sound} ",
-      style: if class.members.has(sound) { styles.member } else { styles.intruder },
+      style: if reading.intruders.has(sound) { styles.intruder } else { styles.member },
     }))
 
-    list_if_any("Intruding:", held.difference(class.members))
-    list_if_any("Left out:", class.members.difference(held))
+    list_if_any("Intruding:", reading.intruders)
+    list_if_any("Left out:", reading.left_out)
   })
 }
 
-fn place(items: [Item], at: Size) -> Text { "{items[at].symbol()} in row {row_at(items, at) + 1}" }
+fn place(end: Place) -> Text { "{end.symbol} in row {end.row}" }
 
 fn list_if_any(caption: Str, sounds: Set<Symbol>) {
   if not sounds.is_empty() {

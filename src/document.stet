@@ -1,8 +1,8 @@
 // The saved form of a workbench, which is JSON that a person can read and edit.
 import json { Json }
-import ./arrangement { Item, row_at }
+import ./arrangement { Item }
 import ./naming { Abbreviation, Members, Verdict }
-import ./stretches
+import ./readings { Reading }
 import ./symbol { Symbol, spaced }
 import ./workbench { Class, Workbench }
 
@@ -52,18 +52,23 @@ fn saved_class(items: [Item], class: Class, verdict: Verdict) -> SavedClass {
 }
 
 fn saved_abbreviation(items: [Item], class: Class, given: Abbreviation) -> SavedAbbreviation {
-  readings = given.readings.map(stretch => {
-    held = stretches.sounds_in(items, stretch)
-    SavedReading {
-      from_row: row_at(items, stretch.first) + 1,
-      to_row: row_at(items, stretch.marker) + 1,
-      sounds: spaced(held),
-      is_exact: held == class.members,
-    }
-  })
+  SavedAbbreviation {
+    name: given.name.spoken(),
+    first: given.name.first,
+    marker: given.name.marker,
+    readings: given.readings.map(
+      stretch => saved_reading(readings.describe(items, class.members, stretch))
+    ),
+  }
+}
 
-  name = given.name
-  SavedAbbreviation { name: name.spoken(), first: name.first, marker: name.marker, readings }
+fn saved_reading(reading: Reading) -> SavedReading {
+  SavedReading {
+    from_row: reading.from.row,
+    to_row: reading.to.row,
+    sounds: spaced(reading.sounds),
+    is_exact: reading.is_exact,
+  }
 }
 
 pub data Invalid { reason: LogLine }
