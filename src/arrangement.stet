@@ -5,6 +5,8 @@ import ./symbol { Symbol }
 pub type Item = sound(Symbol) | marker(Symbol)
 
 pub fn Item.symbol(self) -> Symbol {
+  claim self == :sound(result) or self == :marker(result)
+
   match self {
     :sound(spelling) | :marker(spelling) => spelling
   }

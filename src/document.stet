@@ -1,9 +1,10 @@
 // The saved form of a workbench, which is JSON that a person can read and edit.
 import json { Json }
-import ./arrangement { Item }
+import ./arrangement { Item, Row, are_rows_of, is_row }
 import ./naming { Abbreviation, Members, Verdict }
 import ./readings { Reading }
-import ./symbol { Symbol, spaced }
+import ./stretches { Stretch, is_stretch }
+import ./symbol { Symbol, lists, spaced }
 import ./workbench { Class, Workbench }
 
 // The fields with defaults are for whoever reads the file. Apart from a title, they're worked out
@@ -23,23 +24,75 @@ data SavedReading { from_row: Size, to_row: Size, sounds: Text, is_exact: Bool }
 
 Saved is Json { is_saved = true }
 
-pub fn encode(bench: Workbench) -> Text {
-  rows = arrangement.rows_of(bench.items).map(row => saved_row(bench.items[row.start..row.end]))
+pub fn encode(bench: Workbench) -> Text { json.pretty(json.encode(saved_form(bench))) + "\n" }
+
+fn saved_form(bench: Workbench) -> Saved {
+  // **A true file.** It has all of the rows and classes, and what it says about them is so.
+  claim result.repeats == arrangement.repeats_in(bench.items)
+  claim any rows: List<Row> {
+    are_rows_of(bench.items, rows) and are_saved_rows(bench.items, rows, result.rows)
+  }
+
+  claim result.classes.size == bench.classes.size and every at, class in bench.classes {
+    is_saved_class(bench.items, class, bench.verdicts[at], result.classes[at])
+  }
+
+  rows = arrangement.rows_of(bench.items)
   classes = List.filled_by(bench.classes.size, at => {
     saved_class(bench.items, bench.classes[at], bench.verdicts[at])
   })
 
-  json.pretty(json.encode(Saved { repeats: bench.repeats, rows, classes })) + "\n"
+  Saved { repeats: bench.repeats, rows: rows.map(row => saved_row(bench.items, row)), classes }
 }
 
-fn saved_row(items: [Item]) -> SavedRow {
-  SavedRow {
-    sounds: items.filter(item => item is :sound(_)).map(item => item.symbol()).join(" "),
-    marker: if items.last() is some(:marker(marker)) { marker } else { none },
+spec fn are_saved_rows(items: [Item], rows: [Row], saved: [SavedRow]) -> Bool {
+  saved.size == rows.size and every at, row in rows { is_saved_row(items, row, saved[at]) }
+}
+
+spec fn is_saved_row(items: [Item], row: Row, saved: SavedRow) -> Bool {
+  if not row.start < row.end <= items.size { return false }
+
+  match items[row.end - 1] {
+    :marker(marker) => saved.marker is some(text)
+      and text == marker
+      and spells(saved.sounds, items[row.start..row.end - 1])
+    :sound(_) => saved.marker is none and spells(saved.sounds, items[row.start..row.end])
   }
 }
 
+spec fn spells(text: Str, items: [Item]) -> Bool {
+  text == items.map(item => item.symbol()).join(" ")
+}
+
+fn saved_row(items: [Item], row: Row) -> SavedRow {
+  claim if is_row(items, row) { is_saved_row(items, row, result) }
+
+  marker: Text? = if items[row.end - 1] is :marker(spelling) { spelling } else { none }
+  end = if marker is none { row.end } else { row.end - 1 }
+  SavedRow { sounds: items[row.start..end].map(item => item.symbol()).join(" "), marker }
+}
+
+spec fn is_saved_class(items: [Item], class: Class, verdict: Verdict, saved: SavedClass) -> Bool {
+  has_names = match verdict {
+    :named(names) => saved.abbreviations.size == names.size and every at, given in names {
+      is_saved_abbreviation(items, class, given, saved.abbreviations[at])
+    }
+    :intruded(_) | :unplaced(_) => saved.abbreviations.is_empty()
+  }
+
+  has_intruders = match verdict {
+    :intruded(intrusion) => saved.intruders is some(text) and lists(text, intrusion.intruders)
+    :named(_) | :unplaced(_) => saved.intruders is none
+  }
+
+  saved.title == class.title and lists(saved.sounds, class.members) and has_names and has_intruders
+}
+
 fn saved_class(items: [Item], class: Class, verdict: Verdict) -> SavedClass {
+  claim if naming.is_verdict_on(items, class.members, verdict) {
+    is_saved_class(items, class, verdict, result)
+  }
+
   var saved = SavedClass { title: class.title, sounds: spaced(class.members) }
   match verdict {
     :named(names) =>
@@ -51,18 +104,53 @@ fn saved_class(items: [Item], class: Class, verdict: Verdict) -> SavedClass {
   saved
 }
 
+spec fn is_saved_abbreviation(
+  items: [Item],
+  class: Class,
+  given: Abbreviation,
+  saved: SavedAbbreviation,
+) -> Bool {
+  saved.name == given.name.spoken()
+    and saved.first == given.name.first
+    and saved.marker == given.name.marker
+    and saved.readings.size == given.readings.size
+    and every at, stretch in given.readings {
+      is_saved_reading(items, class, stretch, saved.readings[at])
+    }
+}
+
 fn saved_abbreviation(items: [Item], class: Class, given: Abbreviation) -> SavedAbbreviation {
+  claim if naming.are_readings_of(items, given.name, given.readings) {
+    is_saved_abbreviation(items, class, given, result)
+  }
+
   SavedAbbreviation {
     name: given.name.spoken(),
     first: given.name.first,
     marker: given.name.marker,
-    readings: given.readings.map(
-      stretch => saved_reading(readings.describe(items, class.members, stretch))
-    ),
+    readings: given.readings.map(stretch => saved_reading(items, class, stretch)),
   }
 }
 
-fn saved_reading(reading: Reading) -> SavedReading {
+spec fn is_saved_reading(
+  items: [Item],
+  class: Class,
+  stretch: Stretch,
+  saved: SavedReading,
+) -> Bool {
+  any reading: Reading {
+    readings.describes(items, class.members, stretch, reading)
+      and saved.from_row == reading.from.row
+      and saved.to_row == reading.to.row
+      and lists(saved.sounds, reading.sounds)
+      and saved.is_exact == reading.is_exact
+  }
+}
+
+fn saved_reading(items: [Item], class: Class, stretch: Stretch) -> SavedReading {
+  claim if is_stretch(items, stretch) { is_saved_reading(items, class, stretch, result) }
+
+  reading = readings.describe(items, class.members, stretch)
   SavedReading {
     from_row: reading.from.row,
     to_row: reading.to.row,

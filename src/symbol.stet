@@ -24,7 +24,13 @@ fn normalized(text: Str) -> Text {
   unicode.nfc(visible)
 }
 
-pub fn spaced(symbols: Set<Symbol>) -> Text { symbols.keys().join(" ") }
+pub spec fn lists(text: Str, symbols: Set<Symbol>) -> Bool { text == symbols.keys().join(" ") }
+
+pub fn spaced(symbols: Set<Symbol>) -> Text {
+  claim lists(result, symbols)
+
+  symbols.keys().join(" ")
+}
 
 // Reads symbols that are separated by spaces or commas.
 pub fn parse_all(text: Str) -> List<Symbol> {
