@@ -1,4 +1,5 @@
 import ./helpers { Letter, SmallItem, items_from, sounds_from }
+import ./model
 
 // Returns each name of a class, with the sounds of each of its readings.
 fn names(rows: Str, class: Str) -> List<Text> {
@@ -34,53 +35,13 @@ test "a consonant is said with an a" {
   expect Name { first: each("ह्", "ह"), marker: "ल्" }.spoken() == "हल्"
 }
 
-// A model, from the spec's words, that tries every pair of a sound and a later marker.
-data ModelStretch { stretch: Stretch, name: Name, sounds: Set<Symbol> }
-
-fn all_stretches(items: [Item]) -> List<ModelStretch> {
-  var all = List<ModelStretch>()
-  for from in 0..items.size {
-    for to in from + 1..items.size {
-      :sound(first) = items[from] else continue
-      :marker(marker) = items[to] else continue
-      var sounds = Set<Symbol>()
-      for at in from..=to {
-        if items[at] is :sound(sound) { sounds.add(sound) }
-      }
-
-      stretch = Stretch { first: from, marker: to }
-      all.push(ModelStretch { stretch, name: Name { first, marker }, sounds })
-    }
-  }
-
-  all
-}
-
-fn model_verdict(items: [Item], class: Members) -> Verdict {
-  all = all_stretches(items)
-  var found = List<Abbreviation>()
-  for exact in all.filter(one => one.sounds == class) {
-    readings = all.filter(one => one.name == exact.name).map(one => one.stretch)
-    found.push_unique(Abbreviation { name: exact.name, readings })
-  }
-
-  if not found.is_empty() { return :named(found) }
-
-  unplaced = class.filter(sound => not all.any(one => one.sounds.has(sound)))
-  if not unplaced.is_empty() { return :unplaced(unplaced) }
-
-  covering = all.filter(one => class.has(one.name.first) and one.sounds.has_all(class))
-  best = covering.min_by(one => one.sounds.size) else panic("placed sounds share a stretch")
-  :intruded(Intrusion { stretch: best.stretch, intruders: best.sounds.difference(class) })
-}
-
 // The model's time can grow with the fourth power of the size.
 type ModelItems = List<SmallItem> where it.size <= 80
 
 test "verdicts match the model" (small: ModelItems, member: Letter, others: List<Letter>) {
   items = small.map(one => one.item())
   class: Members = Set.of((others + [member]).map(letter => letter.symbol()))
-  expect judge(items, class) == model_verdict(items, class)
+  expect judge(items, class) == model.verdict(items, class)
 }
 
 test "verdicts match the model on every arrangement of six items from five" {
@@ -88,6 +49,6 @@ test "verdicts match the model on every arrangement of six items from five" {
   class: Members = sounds_from(each("a", "a b", "a b c"))
   for number in 0..choices.size.pow(6) {
     items = List.filled_by(6, at => choices[number / choices.size.pow(at) % choices.size])
-    expect judge(items, class) == model_verdict(items, class)
+    expect judge(items, class) == model.verdict(items, class)
   }
 }
