@@ -34,6 +34,40 @@ test "any work reads back" (small: List<SmallItem>, listed: List<(Text, Letter, 
   expect decode(encode(bench)) == bench
 }
 
+// The file lists every reading, and n copies of a sound and of a marker have n * n of them.
+type TypedLine = Text where it.size <= 40
+type TypedLines = List<(TypedLine, Bool)> where it.size <= 6
+
+test "any spellings read back, in their order" (typed: TypedLines) {
+  var items = List<Item>(), classes = List<Class>()
+  for (text, are_markers) in typed {
+    spellings = symbol.parse_typed(text) catch symbol.Unprintable(_) { [] }
+    for spelling in spellings {
+      items.push(if are_markers { :marker(spelling) } else { :sound(spelling) })
+    }
+
+    if Members.of(Set.of(spellings)) is some(members) {
+      classes.push(Class { title: text, members })
+    }
+  }
+
+  expect_reads_back(items, classes)
+}
+
+test "spellings that look like JSON, or that begin with an accent, read back" {
+  spellings = symbol.parse_all("\" \\ [K] h* .r null \u{301}a \u{94d} e \u{323} \u{1161} \u{1100}")
+  items = spellings.map(one => Item.sound(one)) + spellings.map(one => Item.marker(one))
+  expect spellings.size == 12
+  expect_reads_back(items, [Class { title: "\n", members: Set.of(spellings.reversed()) }])
+}
+
+fn expect_reads_back(items: List<Item>, classes: List<Class>) {
+  opened = decode(encode(Workbench(items, classes)))
+  expect opened.items == items
+  expect opened.classes.map(class => (class.title, class.members.keys()))
+    == classes.map(class => (class.title, class.members.keys()))
+}
+
 test "names and counts in a file aren't believed" {
   bench = Lesson.panini.workbench()
   edited = decode(encode(bench).replace(`"h y v r"`, `"y v r"`))

@@ -260,7 +260,7 @@ fn Editor.begin_edit(edit self) -> Version {
 
 // An edit that changed nothing isn't a step to undo.
 fn Editor.remember(edit self, take before: Version) {
-  if before.bench.items == @bench.items and before.bench.classes == @bench.classes { return }
+  if before.bench.is_same_work(@bench.value) { return }
   @past.push(before)
   @future.clear()
 }

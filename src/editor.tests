@@ -101,6 +101,14 @@ test "a class brings its new sounds, which stay when it's removed" {
   expect editor.shown() == ">a [i] i e u" and editor.bench.named_count() == 1
 }
 
+test "reordering a class's sounds is an edit of its own to undo" {
+  var editor = editor_at("", 0)
+  editor.put_class(Class { title: "", members: sounds_from("a i") })
+  editor.put_class(Class { title: "", members: sounds_from("i a") }, replacing: 0)
+  editor.undo()
+  expect editor.bench.classes.map(class => class.label()) == ["a i"]
+}
+
 test "however an item is carried, the others keep their order" (
   small: List<SmallItem>,
   approach: List<Motion>,

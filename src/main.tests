@@ -60,6 +60,17 @@ test "looking at a file doesn't change it" with scenarios {
   })
 }
 
+test "a class's sounds come back in the order that they were last given" with scenarios {
+  with_work(() => {
+    app = launch()
+    press(app, "\te i\r", "Wanted: a i")
+    wait(1s)
+    press(app, "e\x15i a\r", "Wanted: i a")
+    expect quit(app) == 0
+    press(launch(), "", "Wanted: i a")
+  })
+}
+
 test "the last edit survives Ctrl-C" with scenarios {
   with_work(() => {
     app = launch()

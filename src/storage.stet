@@ -33,7 +33,7 @@ pub fn open(take path: Path, lesson: Lesson?) -> (Storage, Workbench) {
 
 // Saves the workbench if it has changed.
 pub fn Storage.save(edit self, bench: Frozen<Workbench>, overwrites: Bool = false) {
-  if @saved == some(bench) { return }
+  if @saved is some(kept) and kept.is_same_work(bench.value) { return }
   @saved = none
   contents = document.encode(bench.value).into_bytes()
   io.update(copy @path, wait: 1s, found => {

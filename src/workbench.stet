@@ -32,6 +32,18 @@ pub fn Workbench.new(take items: List<Item>, take classes: List<Class>) -> Workb
   Workbench { items, classes, verdicts, repeats }
 }
 
+// Reports whether an edit has changed nothing. `==` won't do, since it ignores the order of a
+// class's sounds, which a student chooses and sees.
+pub fn Workbench.is_same_work(self, other: Workbench) -> Bool {
+  claim result == (@items == other.items and identical(@classes, other.classes))
+
+  proof maps_go_by_entries()
+  @items == other.items and @classes.size == other.classes.size and every at, class in @classes {
+    class.title == other.classes[at].title
+      and class.members.keys() == other.classes[at].members.keys()
+  }
+}
+
 pub fn Workbench.named_count(self) -> Size { @verdicts.count(verdict => verdict is :named(_)) }
 
 pub fn Workbench.marker_count(self) -> Size { @items.count(item => item is :marker(_)) }
