@@ -33,6 +33,20 @@ pub fn open(take path: Path, lesson: Lesson?) -> (Storage, Workbench) {
 
 // Saves the workbench if it has changed.
 pub fn Storage.save(edit self, bench: Frozen<Workbench>, overwrites: Bool = false) {
+  // **No edit is skipped.** Unless this work was the last to be saved, it's written or the call
+  // fails. After a failure nothing counts as saved, so the next call tries again.
+  claim if succeeds {
+    io.update returned _ or (old @saved is some(kept) and kept.is_same_work(bench.value))
+  }
+
+  claim if succeeds {
+    @saved is some(kept) and kept.is_same_work(bench.value)
+  } else {
+    @saved is none
+  }
+
+  claim never uses files except [io.update]
+
   if @saved is some(kept) and kept.is_same_work(bench.value) { return }
   @saved = none
   contents = document.encode(bench.value).into_bytes()
