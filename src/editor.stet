@@ -90,14 +90,26 @@ pub fn Editor.put_back(edit self) {
   if @before_carry.take() is some(before) { @restore(before) }
 }
 
+// These items were put after the cursor, and nothing else has changed.
+spec fn is_inserted(before: Editor, added: [Item], after: Editor) -> Bool {
+  items = before.bench.items
+  at = min(before.cursor + 1, items.size)
+  after.bench.items == items[..at] + added + items[at..]
+    and identical(after.bench.classes, before.bench.classes)
+}
+
 // Copies the item at the cursor, and picks up the copy.
 pub fn Editor.repeat_item(edit self) {
+  claim if old @current_item() is some(item) { is_inserted(old self, [item], self) }
+
   item = @current_item() else return
   @pick_up()
   @insert_after_cursor([item])
 }
 
 pub fn Editor.add_sounds(edit self, sounds: [Symbol]) {
+  claim is_inserted(old self, sounds.map(sound => Item.sound(sound)), self)
+
   before = @begin_edit()
   @insert_after_cursor(sounds.map(sound => Item.sound(sound)))
   @remember(before)
@@ -105,12 +117,24 @@ pub fn Editor.add_sounds(edit self, sounds: [Symbol]) {
 
 // Closes a row after the cursor, with a marker that isn't in use.
 pub fn Editor.add_marker(edit self) {
+  claim @current_item() is some(added)
+    and added is :marker(_)
+    and not (old @bench.items).has(added)
+    and is_inserted(old self, [added], self)
+
   before = @begin_edit()
   @insert_after_cursor([Item.marker(arrangement.unused_marker(@bench.items))])
   @remember(before)
 }
 
 pub fn Editor.respell_item(edit self, spelling: Symbol) {
+  claim identical(@bench.classes, old @bench.classes)
+  claim @bench.items == match old @current_item() {
+    some(:sound(_)) => (old @bench.items).with_item_at(old @cursor, :sound(spelling))
+    some(:marker(_)) => (old @bench.items).with_item_at(old @cursor, :marker(spelling))
+    none => old @bench.items
+  }
+
   item = @current_item() else return
   before = @begin_edit()
   var items = copy @bench.items
@@ -120,6 +144,11 @@ pub fn Editor.respell_item(edit self, spelling: Symbol) {
 }
 
 pub fn Editor.remove_item(edit self) {
+  claim identical(@bench.classes, old @bench.classes)
+  claim if old @current_item() is not none {
+    @bench.items == (old @bench.items).without(old @cursor)
+  }
+
   if @bench.items.is_empty() { return }
   before = @begin_edit()
   var items = copy @bench.items
@@ -206,6 +235,18 @@ pub fn Editor.step_class(edit self, direction: Direction) {
 // Adds a class, or replaces the one at that position. Any of its sounds that aren't in the
 // arrangement are put at the end, ready to be moved.
 pub fn Editor.put_class(edit self, class: Class, replacing: Size? = none) {
+  claim identical(@bench.classes, match replacing {
+    some(at) => (old @bench.classes).with_item_at(at, class)
+    none => old @bench.classes + [class]
+  })
+
+  // The rows keep all that they had, and gain just the sounds that they lacked.
+  claim (old @bench.items).is_prefix_of(@bench.items)
+  claim every item: Item {
+    @bench.items[(old @bench.items).size..].has(item)
+      == (item is :sound(sound) and class.members.has(sound) and not (old @bench.items).has(item))
+  }
+
   before = @begin_edit()
   var classes = copy @bench.classes
   @selected = replacing else classes.size
@@ -218,6 +259,11 @@ pub fn Editor.put_class(edit self, class: Class, replacing: Size? = none) {
 }
 
 pub fn Editor.remove_class(edit self) {
+  claim @bench.items == old @bench.items
+  claim if old @selected < (old @bench.classes).size {
+    identical(@bench.classes, (old @bench.classes).without(old @selected))
+  }
+
   if @bench.classes.is_empty() { return }
   before = @begin_edit()
   var classes = copy @bench.classes
