@@ -99,8 +99,10 @@ fn show_reading(reading: Reading) {
   claim before ui.text(content: content) { ui.text.calls.size > 0 or is_headline(content, reading) }
   claim ui.styled_text.calls.size == 1
   claim before ui.styled_text(runs: runs) {
-    runs.size == reading.sounds.size
-      and every at, sound in reading.sounds.keys() { runs[at].text == "{sound} " }
+    runs.size == reading.sounds.size and every at, sound in reading.sounds.keys() {
+      runs[at].text == "{sound} "
+        and (runs[at].style == styles.intruder) == reading.intruders.has(sound)
+    }
   }
 
   claim list_if_any.calls.size == 2

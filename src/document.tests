@@ -1,5 +1,6 @@
 import ./helpers { Letter, SmallItem, items_from, sounds_from }
 import ./lessons { Lesson }
+import ./model
 
 test "the file has the rows, the abbreviations with their readings, and the count of repeats" {
   classes: List<Class> = [
@@ -17,6 +18,47 @@ test "the file has the rows, the abbreviations with their readings, and the coun
     `{"title":"","sounds":"y","abbreviations":[],"intruders":"h"}]}`,
   ].join("")
   expect encode(Workbench(items_from("h [K] y h [L] s"), classes)) == json.pretty(expected) + "\n"
+}
+
+fn model_class(items: [Item], class: Members) -> SavedClass {
+  var saved = SavedClass { sounds: class.keys().join(" ") }
+  verdict = model.verdict(items, class)
+  if verdict is :intruded(nearest) { saved.intruders = nearest.intruders.keys().join(" ") }
+  :named(names) = verdict else return saved
+  for given in names {
+    listed = given.readings.map(stretch => SavedReading {
+      from_row: model.row_number(items, stretch.first),
+      to_row: model.row_number(items, stretch.marker),
+      sounds: model.sounds_of(items, stretch).keys().join(" "),
+      is_exact: model.sounds_of(items, stretch) == class,
+    })
+
+    name = given.name
+    saved.abbreviations.push(SavedAbbreviation {
+      name: name.spoken(),
+      first: name.first,
+      marker: name.marker,
+      readings: listed,
+    })
+  }
+
+  saved
+}
+
+// The model tries every stretch again for each reading.
+type ModelItems = List<SmallItem> where it.size <= 16
+
+test "the file's text says what the model does" (small: ModelItems, one: Letter, other: Letter) {
+  items = small.map(listed => listed.item())
+  classes: List<Members> = [sounds_from(one.name), sounds_from("{one.name} {other.name}")]
+  saved = json.decode<Saved>(encode(Workbench(items, classes.map(members => Class {
+    title: "",
+    members,
+  }))))
+
+  sounds = items.filter(item => item is :sound(_))
+  expect saved.repeats == sounds.size - Set.of(sounds).size
+  expect saved.classes == classes.map(members => model_class(items, members))
 }
 
 test "each lesson reads back" {

@@ -33,6 +33,13 @@ test "the stretch is underlined, with members in bold and intruders in red" {
   expect cells_where(editor, style => style.color is :red) == "i"
 }
 
+test "it's the selected class that's drawn on the rows" {
+  var editor = editor_with("o a i [K] u [C] e", "a u")
+  editor.put_class(Class { title: "", members: sounds_from("o a i") })
+  expect cells_where(editor, style => style.underline) == "o a i [K]"
+  expect cells_where(editor, style => style.bold) == "o a i"
+}
+
 // Returns the words that should be drawn: each row's number, and then its items.
 fn model_words(items: [Item]) -> List<Text> {
   var words = List<Text>(), rows = 0, is_row_open = false

@@ -251,6 +251,14 @@ test "a class is changed and removed from its list" {
   expect student.rows_after("x") == "a i [Ṇ] u"
 }
 
+test "it's the selected class that's changed or removed" {
+  var student = Student(Workbench([], []))
+  _ = student.press("ca\rci\rcu\rp\te o\r")
+  expect student.app.editor.bench.classes.map(class => class.label()) == ["a", "i o", "u"]
+  _ = student.press("x")
+  expect student.app.editor.bench.classes.map(class => class.label()) == ["a", "u"]
+}
+
 test "sounds are added, and sounds and markers are respelled" {
   var student = Student(Workbench([], []))
   expect student.rows_after("sअ k\reh\rme{clear_line}ण्\r") == "अ kh [ण्]"
