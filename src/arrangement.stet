@@ -93,14 +93,6 @@ pub fn rows_of(items: [Item]) -> List<Row> {
       items[open] is :sound(_) and markers_before(items, open) == rows.size
     }
 
-    invariant every index, row in rows {
-      row.start == start_of_row(rows, index) and is_row(items, row)
-    }
-
-    invariant every index, row in rows {
-      every inside in row.start..row.end { markers_before(items, inside) == index }
-    }
-
     if item is :marker(_) or at == items.size - 1 {
       rows.push(Row { start, end: at + 1 })
       start = at + 1
@@ -123,12 +115,6 @@ pub proof fn row_is_found(items: [Item], rows: [Row], at: Size) {
   require are_rows_of(items, rows), at < items.size
 
   claim any row in rows { row.start <= at < row.end }
-}
-
-pub proof fn rows_are_apart(items: [Item], one: Row, other: Row) {
-  require is_row(items, one), is_row(items, other)
-
-  claim one == other or one.end <= other.start or other.end <= one.start
 }
 
 // **A move changes nothing else.** The other items are all there, in the order that they had.

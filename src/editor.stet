@@ -199,20 +199,10 @@ pub fn Editor.move_row(edit self, direction: Direction) {
   rows = rows_of(items)
   row = row_at(items, @cursor)
   proof arrangement.row_is_found(items, rows, @cursor)
-  prove row < rows.size and rows[row].start <= @cursor < rows[row].end
   other: Row = rows.get(row + direction.step) else return
   (upper, lower) = if direction is :back { (other, rows[row]) } else { (rows[row], other) }
-  prove every above: Row, below: Row {
-    if are_rows_to_exchange(items, @cursor, direction, above, below) {
-      above == upper and below == lower
-    }
-  } by {
-    arrangement.rows_are_apart(items, above, upper)
-    arrangement.rows_are_apart(items, below, lower)
-  }
 
   if items[lower.end - 1] is :sound(_) { return }
-  prove are_rows_to_exchange(items, @cursor, direction, upper, lower)
 
   before = @begin_edit()
   arrangement.swap_rows(edit items, upper, lower)

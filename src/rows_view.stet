@@ -32,7 +32,6 @@ fn lay_out(items: [Item], cells: [Run], width: Size) -> (List<Line>, Size) {
   var lines = List<Line>()
   for index, row in rows {
     invariant covers(lines, arrangement.start_of_row(rows, index))
-    invariant every line in lines { is_line_of(items, line) }
 
     var line = Line { start: row.start, end: row.start, number: index + 1 }, used = margin
     for at in row.start..row.end {

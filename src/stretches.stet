@@ -219,6 +219,8 @@ pub fn find_nearest(items: [Item], class: Set<Symbol>) -> Intrusion? {
     // If no stretch from here holds the class, none that starts later does.
     stretch = shortest_from(items, class, first) else break
     intruders = sounds_in(items, stretch).difference(class)
+
+    // Any stretch whose first member is this sound contains this one, and so has its intruders too.
     prove every other: Intrusion {
       if is_intrusion(items, class, other)
           and other.stretch.first <= first
@@ -243,6 +245,7 @@ proof fn subset_is_no_larger(part: Set<Symbol>, whole: Set<Symbol>) {
 
   claim part.size <= whole.size
 
+  // Each sound of the part takes up a different sound of the whole.
   pigeonhole(part.keys(), sound => sound, whole.keys())
 }
 
