@@ -85,6 +85,7 @@ spec fn is_line_of(items: [Item], line: Line) -> Bool {
 // Returns a line's margin, and then its items with a space before each.
 fn runs_of(line: Line, cells: [Run], margin: Size) -> List<Run> {
   claim result.size == 1 + 2 * (line.end - line.start)
+  claim if line.number is some(shown) { result[0].text.ends_with("{shown} ") }
   claim every at in line.start..line.end {
     gap = 1 + 2 * (at - line.start)
     result[gap].text == " " and result[gap + 1].text == cells[at].text
