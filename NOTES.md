@@ -22,6 +22,8 @@
 
 ## Other rules that a user would notice
 - A class is a set of at least one sound. Its title is optional, and two classes may be alike.
+  Its sounds are shown and saved in the order in which they were given, which doesn't affect its names.
+- The list of classes cuts off names and intruders that don't fit. The class's own pane has them all.
 - Sounds after the last marker are in an open row. They're in no stretch, and that row stays last.
 - Changing or removing a class takes no sound out of the rows. Respelling a sound changes only that
   copy, and no class.

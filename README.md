@@ -37,21 +37,52 @@ abbreviations and their readings. To set an exercise, enter its classes and hand
 
 ## What's proved
 
-For any rows and classes, as the program works them out:
+**Names.** For any rows and classes:
 - A class gets a name only if a reading of that name holds exactly its sounds, and it gets every such name.
 - A marker never counts as a member, even if it's spelled like a sound.
-- Each of a class's names comes with all of its readings, and no others.
-- The sounds reported as intruders are exactly the others in a stretch that holds all of the class.
+- Each name comes with all of its readings and no others. No name or reading is listed twice.
+- If a class has no name but some stretch holds all of it, the stretch reported is one with the fewest
+  intruders, and the sounds said to intrude are exactly its others. Ties go as NOTES.md says.
+- "No stretch" is the verdict only if none holds the class, and it lists just the sounds that no stretch holds.
 - The names, the intruders and the count of repeats are never out of date with the rows.
-- Moving a sound or marker to a given place leaves the rest in their order, and exchanging two rows
-  loses and adds nothing.
+
+**Edits.** Carrying a sound or marker leaves the rest in their order. Moving a row exchanges it, whole,
+with the closed row beside it, and the cursor keeps its item. Adding, repeating, respelling or removing
+an item, and entering, changing or removing a class, changes nothing else, except that a class brings
+its new sounds. *Which key makes which edit, where a carried item lands, Esc and undo are only tested.*
+
+**The screen.**
+- A class is marked ✓ just when it's named. Its pane is given every reading of every name, or else its
+  nearest stretch.
+- Each reading has the right ✓ or ✗, ends, row numbers, sounds, "Intruding" and "Left out".
+- At any width, the lines of the rows hold every sound and marker once and in order, under the row
+  numbers that the readings use. Just the repeated sounds have a star.
+
+*These proofs stop at the text of each line. Putting each class and line in its place, what the
+terminal library draws, and scrolling to all of it are only tested.*
+
+**The file.**
+- What's saved has every row, with each sound and marker once and in order, every class, and the
+  count of repeats. Its names, readings, row numbers, `is_exact` and intruders are the ones above.
+- A save writes any work that differs from what was last saved, or else fails. After a failure, the
+  next save doesn't take anything as saved.
+
+*The first proof stops before the record becomes JSON, and the second at the call that updates the
+file. Writing and reading the JSON are only tested.*
+
+A proof says nothing about a call that panics. Telling whether the work has changed relies on
+Stet's model of Sets, which leaves out their hash tables.
 
 ## What's only tested
 
-- Finding the stretch with the fewest intruders for an unnamed class, or else which of its sounds are
-  outside every stretch. Both are compared with a plain model.
-- How names are spelled. Pāṇini's rows give his classes their 41 traditional names.
-- Drawing all of this on the screen, where each key moves things, the other edits, and undo.
-- Saving and opening, including power cuts, a full disk and two copies of the program on one file.
+- The screen's words as a student reads them, and the file's text, are compared with a plain model on
+  generated rows. That covers the counts at the top, the list of classes, the headings, "No marker
+  after" and "Not in the rows", and scrolling to every reading.
+- The cursor brings every item into sight, and the right stretch is underlined.
+- How sounds are typed and names are spelled. Pāṇini's rows give his classes their 41 traditional names.
+- Work reads back as it was saved, with any spellings.
+- When saves happen, and that they don't overwrite someone else's changes. The tests include power
+  cuts, a full disk and two copies of the program on one file.
 
-Positions are checked at run time. If a key ever runs into such a check, its edit is undone.
+Positions, spellings and that a class isn't empty are checked at run time. If a key ever runs into
+such a check, its edit is undone.
