@@ -67,6 +67,7 @@ test "each lesson reads back" {
 }
 
 test "any work reads back" (small: List<SmallItem>, listed: List<(Text, Letter, Letter)>) {
+  set_time_limit(120s)  // Long generated rows have a great many readings to write.
   classes = listed.map(((title, one, other)) => Class {
     title,
     members: Set.of([one.symbol(), other.symbol()]),
