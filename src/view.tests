@@ -264,6 +264,13 @@ test "sounds are added, and sounds and markers are respelled" {
   expect student.rows_after("sअ k\reh\rme{clear_line}ण्\r") == "अ kh [ण्]"
 }
 
+test "an anusvāra can be seen in the rows, and in the name that it begins" {
+  var student = Student(Workbench([], []))
+  screen = student.press("c\u{902} \u{903}\r{end}m")
+  expect has_in_order(screen.lines()[2], ["1 ", "\u{902}", "\u{903}", "[Ṇ]"])
+  expect screen.contains("\u{902}Ṇ names this class")
+}
+
 test "a form says what's wrong, and Esc leaves it with nothing changed" {
   var student = Student(Workbench(helpers.items_from("a"), []))
   (keys, problem) = each(
