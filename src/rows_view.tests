@@ -84,6 +84,18 @@ test "at any size, the cursor brings each item into sight" (
   }
 }
 
+test "whatever character a sound is spelled with, the cursor shows all of it" {
+  (prefix, suffix) = each(("", ""), ("", "a"), ("a", ""))
+  for code in 0..=0x10ffff {
+    char = Char.of(u32(code)) else continue
+    spellings = symbol.parse_all("{prefix}{char}{suffix}") catch symbol.Unprintable(_) { continue }
+    [spelling] = spellings else continue
+    var frame = Frame.new((12, 1))
+    draw(edit frame, Editor(Workbench([:sound(spelling)], [])))
+    expect frame.runs()[0].any(run => run.style.reverse and run.text.contains(spelling))
+  }
+}
+
 test "what's underlined has the class, and what's red is what intrudes" (
   small: FewItems,
   one: Letter,
