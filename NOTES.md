@@ -28,7 +28,8 @@
 - Changing or removing a class takes no sound out of the rows. Respelling a sound changes only that
   copy, and no class.
 - Capitals matter. How an accent was encoded doesn't, and invisible characters are dropped. A comma
-  separates sounds, as a space does.
+  separates sounds, as a space does. A sign with no letter before it, such as the anusvāra, is spelled
+  with a dotted circle (◌ं).
 - A new marker is the first of Pāṇini's that's free. After those come Ṇ2, K2 and so on.
 - In a name, a Sanskrit consonant in Latin letters takes an *a* (haL), and one in Devanagari loses its
   virāma (हल्). Names are told apart by their sound and marker, even if two come out spelled alike.

@@ -98,9 +98,9 @@ test "any spellings read back, in their order" (typed: TypedLines) {
 }
 
 test "spellings that look like JSON, or that begin with an accent, read back" {
-  spellings = symbol.parse_all("\" \\ [K] h* .r null \u{301}a \u{94d} e \u{323} \u{1161} \u{1100}")
+  spellings = symbol.parse_all("\" \\ [K] h* .r null \u{301}a \u{94d} e \u{323} \u{1100}")
   items = spellings.map(one => Item.sound(one)) + spellings.map(one => Item.marker(one))
-  expect spellings.size == 12
+  expect spellings.size == 11
   expect_reads_back(items, [Class { title: "\n", members: Set.of(spellings.reversed()) }])
 }
 

@@ -11,6 +11,14 @@ fn is_symbol(text: Str) -> Bool {
   not text.is_empty()
     and text.chars.all(char => unicode.is_printable(char) and not char.is_space() and char != ',')
     and text == normalized(text)
+    and not lacks_base(text)
+    and unicode.graphemes(text).all(grapheme => unicode.display_width(grapheme) > 0)
+}
+
+// A sign such as the anusvāra is drawn on the letter before it, and is lost if there's none.
+fn lacks_base(text: Str) -> Bool {
+  first = text.chars.first() else return false
+  unicode.char_width(first) == 0 or unicode.category(first) is :spacing_mark
 }
 
 // Invisible characters are dropped, such as the joiners that Devanagari keyboards add. They would
@@ -36,7 +44,11 @@ pub fn spaced(symbols: Set<Symbol>) -> Text {
 pub fn parse_all(text: Str) -> List<Symbol> {
   var symbols = List<Symbol>()
   spelled = normalized(text).replace(",", " ")
-  for word in unicode.words(spelled) { symbols.push(Symbol.of(word) else fail Unprintable {}) }
+  for word in unicode.words(spelled) {
+    base = if lacks_base(word) { "◌" } else { "" }
+    symbols.push(Symbol.of("{base}{word}") else fail Unprintable {})
+  }
+
   symbols
 }
 

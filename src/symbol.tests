@@ -8,7 +8,17 @@ test "a letter is one sound however it was encoded" {
   expect parse_all("क्\u{200d} \u{200c}") == ["क्"]
 }
 
+test "a sign with no letter is the same sound with or without its dotted circle" {
+  expect parse_all("\u{902} ◌\u{902} \u{903} अ\u{902}")
+    == ["◌\u{902}", "◌\u{902}", "◌\u{903}", "अ\u{902}"]
+}
+
 test "a control character is refused" { expect parse_all("a \x1b[2J") fails Unprintable {} }
+
+test "a part of a Hangul syllable that takes no room on its own is refused" {
+  expect parse_all(each("\u{1161}", "a\u{1161}")) fails Unprintable {}
+  expect parse_all("\u{1100}\u{1161} ㅏ") == ["가", "ㅏ"]
+}
 
 test "accents can be typed on a plain keyboard" {
   expect parse_typed(`.r .th "n "s ~n =a =.r .N`) == ["ṛ", "ṭh", "ṅ", "ś", "ñ", "ā", "ṝ", "Ṇ"]
