@@ -25,6 +25,10 @@ test "accents can be typed on a plain keyboard" {
   expect parse_typed("k. .k aa") == ["k.", ".k", "aa"]
 }
 
+test "a typed accent is added to a letter however that was encoded" {
+  expect parse_typed("=r\u{323} =\u{1e5b}") == ["ṝ", "ṝ"]
+}
+
 test "commas separate sounds, whether they're typed or in a file" {
   expect parse_typed("a, i,u") == ["a", "i", "u"]
   expect parse_all("a, i,u") == ["a", "i", "u"]

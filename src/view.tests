@@ -264,6 +264,15 @@ test "sounds are added, and sounds and markers are respelled" {
   expect student.rows_after("sअ k\reh\rme{clear_line}ण्\r") == "अ kh [ण्]"
 }
 
+test "giving a class a title doesn't change a sound that a file spells as .r" {
+  classes: List<workbench.Class> = [
+    workbench.Class { title: "", members: helpers.sounds_from("a .r") },
+  ]
+  var student = Student(Workbench(helpers.items_from("a .r [K]"), classes))
+  expect student.rows_after("\te\tmine\r") == "a .r [K]"
+  expect has_in_order(student.press(""), ["✓ mine", "aK"])
+}
+
 test "an anusvāra can be seen in the rows, and in the name that it begins" {
   var student = Student(Workbench([], []))
   screen = student.press("c\u{902} \u{903}\r{end}m")
