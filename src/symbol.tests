@@ -29,6 +29,16 @@ test "a typed accent is added to a letter however that was encoded" {
   expect parse_typed("=r\u{323} =\u{1e5b}") == ["ṝ", "ṝ"]
 }
 
+test "what's typed means the same in either encoding" (letter: Char) {
+  for accent in Accent.all {
+    for accented in "{letter}ṛḷṚḶāśṅñ".chars {
+      typed = "{accent.sign}{accented}"
+      composed = parse_typed(unicode.nfc(typed)) catch Unprintable(_) { continue }
+      expect parse_typed(unicode.nfd(typed)) == composed
+    }
+  }
+}
+
 test "commas separate sounds, whether they're typed or in a file" {
   expect parse_typed("a, i,u") == ["a", "i", "u"]
   expect parse_all("a, i,u") == ["a", "i", "u"]

@@ -273,6 +273,23 @@ test "giving a class a title doesn't change a sound that a file spells as .r" {
   expect has_in_order(student.press(""), ["✓ mine", "aK"])
 }
 
+// Spellings are built from the signs and letters that typed accents use, in both encodings.
+const pieces: [Str] = [".", "\"", "~", "=", "r", "n", "s", "a", "ṛ", "\u{323}", "\u{304}", " "]
+
+type Pieces = List<u8> where it.size <= 20
+
+test "a form changes no spelling that the student leaves alone" (choices: Pieces) {
+  sounds = symbol.parse_all("k " + choices.map(choice => pieces[choice % pieces.size]).join(""))
+  items = sounds.map(sound => Item.sound(sound)) + sounds.map(sound => Item.marker(sound))
+  bench = Workbench(items, [workbench.Class { title: "mine", members: Set.of(sounds) }])
+  var student = Student(bench)
+  _ = student.press("e\r{right}".repeat(items.size) + "\te\r")
+  expect student.app.editor.bench.is_same_work(bench)
+
+  _ = student.press("e .t\r")
+  expect student.app.editor.bench.classes[0].members == Set.of(sounds + ["ṭ"])
+}
+
 test "an anusvāra can be seen in the rows, and in the name that it begins" {
   var student = Student(Workbench([], []))
   screen = student.press("c\u{902} \u{903}\r{end}m")
