@@ -30,6 +30,8 @@
 - Capitals matter. How an accent was encoded doesn't, and invisible characters are dropped. A comma
   separates sounds, as a space does. A sign with no letter before it, such as the anusvāra, is spelled
   with a dotted circle (◌ं).
+- `.r` and the like stand for accents only when they're typed. In a file they're spellings of their own,
+  and a form that opens with one leaves it as it is.
 - A new marker is the first of Pāṇini's that's free. After those come Ṇ2, K2 and so on.
 - In a name, a Sanskrit consonant in Latin letters takes an *a* (haL), and one in Devanagari loses its
   virāma (हल्). Names are told apart by their sound and marker, even if two come out spelled alike.

@@ -4,7 +4,7 @@ import extra/term_ui as ui
 import ./editor { Editor }
 import ./naming { Members }
 import ./styles
-import ./symbol
+import ./symbol { Symbol }
 import ./workbench { Class }
 
 pub table Purpose | heading: Str           | caption: Str {
@@ -14,7 +14,18 @@ pub table Purpose | heading: Str           | caption: Str {
   respell         | "Change the spelling"  | "One sound or marker:"
 }
 
-pub data Form { purpose: Purpose, typed: Text = "", title: Text = "", problem: Text = "" }
+pub type Form {
+  purpose: Purpose,
+  given: List<Symbol>,
+  typed: Text,
+  title: Text,
+  problem: Text = "",
+}
+
+// Opens a form with these spellings already in it.
+pub fn Form.new(purpose: Purpose, take given: List<Symbol> = [], take title: Text = "") -> Form {
+  Form { purpose, typed: given.join(" "), given, title }
+}
 
 table Problem | message: Str {
   unprintable | "That has a character that can't be shown."
@@ -57,7 +68,10 @@ pub fn Form.show(edit self, edit editor: Editor) -> Bool {
 }
 
 fn Form.apply(self, edit editor: Editor) {
-  symbols = symbol.parse_typed(@typed) catch symbol.Unprintable(_) { fail Problem.unprintable }
+  symbols = symbol.parse_typed(@typed, @given) catch symbol.Unprintable(_) {
+    fail Problem.unprintable
+  }
+
   match @purpose {
     :new_class => editor.put_class(@class_of(symbols))
     :edit_class => editor.put_class(@class_of(symbols), replacing: editor.selected)
@@ -72,7 +86,7 @@ fn Form.apply(self, edit editor: Editor) {
   }
 }
 
-fn Form.class_of(self, sounds: [symbol.Symbol]) -> Class {
+fn Form.class_of(self, sounds: [Symbol]) -> Class {
   members = Members.of(Set.of(sounds)) else fail Problem.no_sounds
   Class { title: unicode.trim(@title), members }
 }

@@ -61,14 +61,19 @@ table Accent | sign: Char | letters: Str       | mark: Char {
   macron     | '='        | "aiuṛḷAIUṚḶ"       | '\u{304}'
 }
 
-// Like `parse_all`, for what a person types, in which `.r` is ṛ and `"s` is ś.
-pub fn parse_typed(typed: Str) -> List<Symbol> {
-  var text: Text = typed
+// Like `parse_all`, for what a person types, in which `.r` is ṛ and `"s` is ś. The spellings in
+// `given` were there before they began, and are left as they are.
+pub fn parse_typed(typed: Str, given: [Symbol] = []) -> List<Symbol> {
+  parse_all(typed).map(word => if given.has(word) { word } else { with_accents(word) })
+}
+
+fn with_accents(word: Symbol) -> Symbol {
+  var text: Text = word
   for accent in Accent.all {
     for letter in accent.letters.chars {
       text = text.replace("{accent.sign}{letter}", unicode.nfc("{letter}{accent.mark}"))
     }
   }
 
-  parse_all(text)
+  unicode.nfc(text)
 }

@@ -6,7 +6,6 @@ import ./forms { Form }
 import ./help
 import ./rows_view
 import ./styles
-import ./symbol
 import ./workbench { Workbench }
 
 const welcome = """
@@ -29,7 +28,7 @@ pub fn show(edit app: App) {
 
   help.footer(app.editor)
 
-  if ui.is_pressed(:char('c')) { app.form = Form { purpose: :new_class } }
+  if ui.is_pressed(:char('c')) { app.form = Form(:new_class) }
   if ui.is_pressed(:char('n')) { app.editor.step_class(:forward) }
   if ui.is_pressed(:char('p')) { app.editor.step_class(:back) }
   if ui.is_pressed(:char('u')) { app.editor.undo() }
@@ -57,9 +56,9 @@ fn rows_panel(edit app: App) {
     ui.control("rows", width: :fill, height: :fill, _ => {
       ui.canvas((edit frame) => rows_view.draw(edit frame, app.editor))
       arranging_keys(edit app.editor)
-      if ui.is_pressed(:char('s')) { app.form = Form { purpose: :add_sounds } }
+      if ui.is_pressed(:char('s')) { app.form = Form(:add_sounds) }
       if app.editor.current_item() is some(item) and ui.is_pressed(:char('e')) {
-        app.form = Form { purpose: :respell, typed: item.symbol() }
+        app.form = Form(:respell, [item.symbol()])
       }
     })
 
@@ -100,8 +99,7 @@ fn classes_panel(edit app: App) {
     class = bench.classes.get(selected) else return
     if ui.is_pressed(:char('x')) or ui.is_pressed(:delete) { app.editor.remove_class() }
     if ui.is_pressed(:char('e')) or ui.is_pressed(:enter) {
-      typed = symbol.spaced(class.members)
-      app.form = Form { purpose: :edit_class, typed, title: class.title }
+      app.form = Form(:edit_class, class.members.keys(), class.title)
     }
   })
 }
