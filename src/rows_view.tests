@@ -20,6 +20,11 @@ test "rows are numbered and wrapped, and repeated sounds are starred" {
   expect drawn(editor, (10, 3)) == ["1  h* y v", "   r [Ṭ]", "2  h*"]
 }
 
+test "a sound that's spelled with brackets or a star doesn't pass for a marker or a repeat" {
+  editor = Editor(Workbench([:sound("h*"), :sound("[K]"), :sound("[K]"), :marker("K")], []))
+  expect drawn(editor, (30, 1)) == ["1  “h*” “[K]”* “[K]”* [K]"]
+}
+
 test "the cursor's row stays in sight" {
   var editor = editor_with("a [K] i [C] u [M] e [L]", "a")
   for _ in 0..3 { editor.go(:row(:forward)) }
