@@ -111,6 +111,14 @@ fn cells_of(editor: Editor) -> List<Run> {
     is_drawn_as(editor.bench.items, item, result[at].text)
   }
 
+  // **No disguises.** Whatever the spellings, just the markers look like markers, and just the
+  // repeated sounds look repeated.
+  claim every at, item in editor.bench.items {
+    is_repeated = item is :sound(_) and editor.bench.items.count_of(item) > 1
+    result[at].text.starts_with("[") == (item is :marker(_))
+      and result[at].text.ends_with("*") == is_repeated
+  }
+
   items = editor.bench.items
   var copies = Map<Item, Int>()
   for at, item in items {
