@@ -32,6 +32,8 @@
   with a dotted circle (◌ं).
 - `.r` and the like stand for accents only when they're typed. In a file they're spellings of their own,
   and a form that opens with one leaves it as it is.
+- Typing `[K]` or `h*` makes a sound with that spelling. The rows show it in quotes, so that it can't
+  pass for a marker or a repeat.
 - A new marker is the first of Pāṇini's that's free. After those come Ṇ2, K2 and so on.
 - In a name, a Sanskrit consonant in Latin letters takes an *a* (haL), and one in Devanagari loses its
   virāma (हल्). Names are told apart by their sound and marker, even if two come out spelled alike.

@@ -101,8 +101,19 @@ fn runs_of(line: Line, cells: [Run], margin: Size) -> List<Run> {
 spec fn is_drawn_as(items: [Item], item: Item, text: Str) -> Bool {
   match item {
     :marker(marker) => text == "[{marker}]"
-    :sound(sound) => if items.count_of(item) > 1 { text == "{sound}*" } else { text == sound }
+    :sound(sound) => {
+      shown = undisguised(sound)
+      if items.count_of(item) > 1 { text == "{shown}*" } else { text == shown }
+    }
   }
+}
+
+// Puts a sound in quotes if its own spelling would pass for a marker or a repeat.
+fn undisguised(sound: Symbol) -> Text {
+  claim result == sound or result == "“{sound}”"
+  claim not result.is_empty() and not result.starts_with("[") and not result.ends_with("*")
+
+  if sound.starts_with("[") or sound.ends_with("*") { "“{sound}”" } else { sound }
 }
 
 // Returns how each item looks.
@@ -133,7 +144,10 @@ fn cells_of(editor: Editor) -> List<Run> {
   List.filled_by(items.size, at => {
     text: Text = match items[at] {
       :marker(marker) => "[{marker}]"
-      :sound(sound) => if copies.get(items[at]) == 1 { "{sound}" } else { "{sound}*" }
+      :sound(sound) => {
+        shown = undisguised(sound)
+        if copies.get(items[at]) == 1 { shown } else { "{shown}*" }
+      }
     }
 
     is_inside = stretch is some(shown) and shown.first <= at <= shown.marker
