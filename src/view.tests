@@ -235,6 +235,21 @@ test "an edit that takes readings away leaves the others in sight" {
   expect has_in_order(screen, ["aK can be read in 2 ways", "to K in row 1", "to K in row 2"])
 }
 
+// Each of the two classes has more readings than its pane has room for.
+fn student_with_long_panes() -> Student {
+  classes =
+    ["a i", "i"].map(class => workbench.Class { title: "", members: helpers.sounds_from(class) })
+
+  Student(Workbench(helpers.items_from("a i [K] u [K] [K] [K] [K] [K]"), classes))
+}
+
+const back_tab = "\x1b[Z"
+
+test "the class that takes a removed one's place is shown from its name" {
+  var student = student_with_long_panes()
+  expect details_in(student.press("\t\t{end}{back_tab}x"))[0] == "iK can be read in 6 ways:"
+}
+
 const clear_line = "\x15"
 
 test "a student enters classes, with or without a title, and names them" {
