@@ -252,6 +252,23 @@ test "the class that takes a removed one's place is shown from its name" {
 
 const clear_line = "\x15"
 
+const class_strokes: [Str] = ["n", "p", "u", "U", "x", "e{clear_line}i\r", "ca i\r", down]
+
+type FewChoices = List<u8> where it.size <= 12
+
+test "whichever way another class comes into the pane, it's shown from its top" (
+  choices: FewChoices,
+) {
+  var student = student_with_long_panes()
+  _ = student.press("\t")
+  for choice in choices {
+    before = student.app.editor.bench.classes.get(student.app.editor.selected) else return
+    screen = student.press("\t{end}{back_tab}{class_strokes[choice % class_strokes.size]}")
+    after = student.app.editor.bench.classes.get(student.app.editor.selected) else return
+    if after != before { expect details_in(screen)[0].ends_with("ways:") }
+  }
+}
+
 test "a student enters classes, with or without a title, and names them" {
   var student = Student(Workbench([], []))
   expect student.rows_after("ca i .r\tquick vowels\rci, .r, i\r") == "a i ṛ"
