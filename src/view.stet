@@ -107,7 +107,7 @@ fn classes_panel(edit app: App) {
 fn details_panel(editor: Editor) {
   class = editor.bench.classes.get(editor.selected) else return
   ui.panel(class.label(), height: :percent(55), padding: (1, 0), () => {
-    if ui.has_changed("class", "{editor.selected}") { ui.scroll_to("details", 0) }
+    if ui.has_changed("class", "{editor.selected} {class}") { ui.scroll_to("details", 0) }
     ui.scroll_list("details", 1, _ => {
       class_view.details(editor.bench.items, class, editor.bench.verdicts[editor.selected])
     })
