@@ -159,6 +159,22 @@ test "a file that was changed elsewhere is kept, until W is pressed or it's move
   })
 }
 
+test "saved work that's then removed or overwritten isn't lost on the way out" with scenarios {
+  with_work(() => {
+    app = launch()
+    press(app, "m", "1 marker")
+    wait(1s)
+    if each(true, false) {
+      remove_file("work.json")
+      expect quit(app) == 0 and saved_rows() == "a [Ṇ] i"
+    } else {
+      write_file("work.json", begun)
+      expect quit(app) == 1 and app.terminal_output().contains(`"marker": "Ṇ"`)
+      expect read_file("work.json") == begun
+    }
+  })
+}
+
 test "it doesn't start on a damaged file, or put a lesson over work" with scenarios {
   with_work(() => {
     write_file("damaged.json", "[")
