@@ -175,6 +175,47 @@ test "saved work that's then removed or overwritten isn't lost on the way out" w
   })
 }
 
+type Happening = add_marker | pause | file_removed | file_replaced
+type Happenings = List<Happening> where it.size <= 8
+
+test "whatever becomes of the file, edits end up in it or printed, and others' are kept" (
+  happenings: Happenings,
+) with scenarios {
+  with_work(() => {
+    app = launch()
+    var markers = 0, is_theirs = false, is_gone = false
+    for happening in happenings {
+      match happening {
+        :add_marker => {
+          markers += 1
+          press(app, "m", "{markers} marker")
+        }
+        :pause => wait(1s)
+        :file_removed => {
+          if read_file("work.json") is not none { remove_file("work.json") }
+          (is_theirs, is_gone) = (false, true)
+        }
+        :file_replaced => {
+          write_file("work.json", "theirs")
+          (is_theirs, is_gone) = (true, false)
+        }
+      }
+    }
+
+    exit_code = quit(app)
+    expect exit_code == if markers > 0 and is_theirs { 1 } else { 0 }
+    if is_theirs {
+      expect read_file("work.json") == "theirs"
+      printed_rows = app.terminal_output().cut_text(`"classes"`).0
+      expect printed_rows.count(`"marker": `) == markers
+    } else if markers > 0 {
+      expect saved_rows().count("[") == markers
+    } else {
+      expect read_file("work.json") == if is_gone { none } else { begun }
+    }
+  })
+}
+
 test "it doesn't start on a damaged file, or put a lesson over work" with scenarios {
   with_work(() => {
     write_file("damaged.json", "[")
