@@ -45,3 +45,4 @@
   file that exists.
 - If a save fails, the screen says so and it's tried again. A file that something else has changed is
   overwritten only after `W`. Work that's still unsaved at the end is printed, and the exit code is 1.
+  Edited work counts as unsaved again if, by the end, its file has been removed or changed.

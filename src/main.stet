@@ -92,6 +92,8 @@ fn main() -> u8 {
     io.report(1, "sounds: can't use the terminal: {e}")
   }
 
+  // This is the last chance to keep edits whose file has been removed or replaced since their save.
+  if not state.app.editor.bench.is_same_work(bench) { state.storage.recheck() }
   state.save()
   reason: LogLine = match state.status {
     :saved => return exit_code

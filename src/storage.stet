@@ -31,6 +31,15 @@ pub fn open(take path: Path, lesson: Lesson?) -> (Storage, Workbench) {
   (storage, bench)
 }
 
+// Looks at the file, so that the next save isn't skipped if that no longer has what was saved.
+pub fn Storage.recheck(edit self) {
+  claim never uses files except [io.read]
+
+  // If it can't be read, that save will say why.
+  found: List<u8>? = io.read(copy @path) catch io.Error(_) { none }
+  if not (found is some(contents) and @replaceable.has(contents)) { @saved = none }
+}
+
 // Saves the workbench if it has changed.
 pub fn Storage.save(edit self, bench: Frozen<Workbench>, overwrites: Bool = false) {
   // **No edit is skipped.** Unless this work was the last to be saved, it's written or the call
