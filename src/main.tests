@@ -88,6 +88,14 @@ test "the last edit survives a signal" with scenarios {
   })
 }
 
+test "the last edit is saved before Ctrl-Z stops the program" with scenarios {
+  with_work(() => {
+    launch().type_text("m\x1a")
+    wait(100ms)
+    expect saved_rows() == "a [Ṇ] i"
+  })
+}
+
 test "an edit survives a power cut a second later" with scenarios {
   with_work(() => {
     press(launch(), "m", "1 marker")
