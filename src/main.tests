@@ -96,6 +96,16 @@ test "the last edit is saved before Ctrl-Z stops the program" with scenarios {
   })
 }
 
+test "an edit is soon saved, whatever is opened or pressed after it" with scenarios {
+  opening = each("", "c", "?", " ")
+  control = Char(u8(each(0..27)))
+  with_work(() => {
+    launch().type_text("m{opening}{control}")
+    wait(300ms)
+    expect saved_rows() == "a [Ṇ] i"
+  })
+}
+
 test "an edit survives a power cut a second later" with scenarios {
   with_work(() => {
     press(launch(), "m", "1 marker")
