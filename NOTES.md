@@ -39,7 +39,8 @@
   virāma (हल्). Names are told apart by their sound and marker, even if two come out spelled alike.
 - Undo goes back to when the program was started. A carry is one step, and a sound that's being
   carried is saved where it is.
-- An edit is saved within a quarter of a second, and on the way out. Just looking doesn't touch the file.
+- An edit is saved within a quarter of a second, before Ctrl-Z, and on the way out. Just looking
+  doesn't touch the file.
 - The abbreviations, intruders and count in a file are ignored when it's opened, and worked out again.
   A damaged file, or one with an unknown field, is refused and left alone. So is `--lesson` with a
   file that exists.

@@ -42,6 +42,13 @@ fn State.save(edit self, overwrites: Bool = false) {
 // The student can go on working while saves fail, and they're tried again.
 fn autosave(edit state: State) {
   if ui.every("save", save_interval) { state.save() }
+
+  // Ctrl-Z stops that timer along with the program. The key still goes on to suspend it.
+  ui.intercept_keys(event => {
+    if event is :key(:char('z'), :ctrl) { state.save() }
+    false
+  })
+
   match state.status {
     :saved => {}
     :failed(reason) => ui.text("Not saved: {reason}", style: styles.problem)
