@@ -177,6 +177,18 @@ test "a file that was changed elsewhere is kept, until W is pressed or it's move
   })
 }
 
+test "no key but W overwrites a file that was changed elsewhere" with scenarios {
+  key = Char(u8(each(0..128)))
+  with_work(() => {
+    app = launch()
+    write_file("work.json", "theirs")
+    press(app, "m", "something else changed the file")
+    app.type_text("{key}")
+    wait(300ms)
+    expect (read_file("work.json") == "theirs") == (key != 'W')
+  })
+}
+
 test "saved work that's then removed or overwritten isn't lost on the way out" with scenarios {
   with_work(() => {
     app = launch()

@@ -1,4 +1,5 @@
 import system { FakeDisk }
+import tasks
 import ./helpers { items_from, written }
 
 with Fs, Disk, FileInfo, FileControl = FakeDisk.new()
@@ -55,4 +56,25 @@ test "permission to overwrite outlasts a full disk, but is only for what was the
     expect storage.save(work("a")) fails ChangedElsewhere {}
     expect io.read_text(file) == "newer"
   }
+}
+
+test "a file that can't be read just now isn't taken for a missing one" {
+  io.save(file, document.encode(work("a").value))
+  simulate(() => {
+    (_, bench) = open(file, none) catch io.Error(_) { return }
+    expect written(bench.items) == "a"
+  })
+}
+
+test "of several copies that save at once, just one succeeds, and the file has its work" {
+  opened = open(file, none).0
+  versions: List<Text> = ["a", "i", "u"]
+  outcomes = simulate(only: [], () => tasks.map(versions, rows => {
+    var storage = copy opened
+    storage.save(work(rows)) catch ChangedElsewhere(_) { return false }
+    true
+  }))
+
+  expect outcomes == versions.map(rows => rows == saved_rows())
+  expect outcomes.has(true)
 }
