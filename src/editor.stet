@@ -230,8 +230,9 @@ pub fn Editor.put_class(edit self, class: Class, replacing: Size? = none) {
     none => old @bench.classes + [class]
   })
 
-  // The rows keep all that they had, and gain just the sounds that they lacked.
+  // The rows keep all that they had, and gain just the sounds that they lacked, once each.
   claim (old @bench.items).is_prefix_of(@bench.items)
+  claim @bench.items[(old @bench.items).size..].all_distinct(item => item)
   claim every item: Item {
     @bench.items[(old @bench.items).size..].has(item)
       == (item is :sound(sound) and class.members.has(sound) and not (old @bench.items).has(item))

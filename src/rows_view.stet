@@ -86,6 +86,11 @@ spec fn is_line_of(items: [Item], line: Line) -> Bool {
 fn runs_of(line: Line, cells: [Run], margin: Size) -> List<Run> {
   claim result.size == 1 + 2 * (line.end - line.start)
   claim if line.number is some(shown) { result[0].text.ends_with("{shown} ") }
+  claim result[0].text == match line.number {
+    some(shown) => "{shown} ".pad_start(margin)
+    none => "".pad_start(margin)
+  }
+
   claim every at in line.start..line.end {
     gap = 1 + 2 * (at - line.start)
     result[gap].text == " " and result[gap + 1].text == cells[at].text

@@ -54,6 +54,7 @@ pub fn Storage.save(edit self, bench: Frozen<Workbench>, overwrites: Bool = fals
     @saved is none
   }
 
+  claim before document.encode(encoded) { identical(encoded, bench.value) }
   claim never uses files except [io.update]
 
   if @saved is some(kept) and kept.is_same_work(bench.value) { return }
