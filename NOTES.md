@@ -10,6 +10,11 @@
 - **Which sounds intrude, when several stretches could be meant?** Those in the stretch that holds
   the whole class and the fewest other sounds. It starts at a sound of the class, and of equally
   good stretches the earliest is shown.
+- **Are two names that are spelled alike one name?** With the sounds *h* and *ha*, both make *haL*.
+  Here they're two names, each with only its own readings. They could be one name with all of them.
+- **Should there be a limit on repeats?** There's none. Every reading is laid out and saved, and n
+  copies each of a sound and its marker have n × n. With 50 of each a key takes 0.03 s, and with 200
+  it takes over a second and the file has 6 MB. A limit would keep it quick, but refuse such rows.
 
 ## Rules that must always hold
 1. A class gets a name only when the stretch holds exactly its sounds, and it gets every such name.
@@ -24,6 +29,7 @@
 - A class is a set of at least one sound. Its title is optional, and two classes may be alike.
   Its sounds are shown and saved in the order in which they were given, which doesn't affect its names.
 - The list of classes cuts off names and intruders that don't fit. The class's own pane has them all.
+  A spelling that's wider than the rows' pane is cut off there, and `e` shows all of it.
 - Sounds after the last marker are in an open row. They're in no stretch, and that row stays last.
 - Changing or removing a class takes no sound out of the rows. Respelling a sound changes only that
   copy, and no class.
@@ -36,7 +42,7 @@
   pass for a marker or a repeat.
 - A new marker is the first of Pāṇini's that's free. After those come Ṇ2, K2 and so on.
 - In a name, a Sanskrit consonant in Latin letters takes an *a* (haL), and one in Devanagari loses its
-  virāma (हल्). Names are told apart by their sound and marker, even if two come out spelled alike.
+  virāma (हल्).
 - Undo goes back to when the program was started. A carry is one step, and a sound that's being
   carried is saved where it is.
 - An edit is saved within a quarter of a second, before Ctrl-Z, and on the way out. Just looking

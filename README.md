@@ -49,14 +49,16 @@ abbreviations and their readings. To set an exercise, enter its classes and hand
 **Edits.** Carrying a sound or marker leaves the rest in their order. Moving a row exchanges it, whole,
 with the closed row beside it, and the cursor keeps its item. Adding, repeating, respelling or removing
 an item, and entering, changing or removing a class, changes nothing else, except that a class brings
-its new sounds. *Which key makes which edit, where a carried item lands, Esc and undo are only tested.*
+its new sounds, once each. *Which key makes which edit, what a form passes on, where a carried item
+lands, Esc and undo are only tested.*
 
 **The screen.**
 - A class is marked ✓ just when it's named. Its pane is given every reading of every name, or else its
   nearest stretch.
 - Each reading has the right ✓ or ✗, ends, row numbers, sounds, "Intruding" and "Left out".
 - At any width, the lines of the rows hold every sound and marker once and in order, under the row
-  numbers that the readings use. Just the repeated sounds have a star.
+  numbers that the readings use. Whatever the spellings, just the markers begin with a bracket, and
+  just the repeated sounds end with a star.
 
 *These proofs stop at the text of each line. Putting each class and line in its place, what the
 terminal library draws, and scrolling to all of it are only tested.*
@@ -64,11 +66,11 @@ terminal library draws, and scrolling to all of it are only tested.*
 **The file.**
 - What's saved has every row, with each sound and marker once and in order, every class, and the
   count of repeats. Its names, readings, row numbers, `is_exact` and intruders are the ones above.
-- A save writes any work that differs from what was last saved, or else fails. After a failure, the
-  next save doesn't take anything as saved.
+- A save updates the file, or else fails, whenever the work differs from what was last saved, and it
+  encodes no other work. After a failure, the next save doesn't take anything as saved.
 
 *The first proof stops before the record becomes JSON, and the second at the call that updates the
-file. Writing and reading the JSON are only tested.*
+file. Writing and reading the JSON, and that those bytes are what reaches the file, are only tested.*
 
 A proof says nothing about a call that panics. Telling whether the work has changed relies on
 Stet's model of Sets, which leaves out their hash tables.
@@ -78,11 +80,12 @@ Stet's model of Sets, which leaves out their hash tables.
 - The screen's words as a student reads them, and the file's text, are compared with a plain model on
   generated rows. That covers the counts at the top, the list of classes, the headings, "No marker
   after" and "Not in the rows", and scrolling to every reading.
-- The cursor brings every item into sight, and the right stretch is underlined.
+- The cursor brings every item into sight, and the right stretch is underlined. Every character that
+  can spell a sound is drawn.
 - How sounds are typed and names are spelled. Pāṇini's rows give his classes their 41 traditional names.
 - Work reads back as it was saved, with any spellings.
 - When saves happen, and that they don't overwrite someone else's changes. The tests include power
-  cuts, a full disk and two copies of the program on one file.
+  cuts, a full disk, two copies of the program on one file, and a file that's removed or replaced.
 
 Positions, spellings and that a class isn't empty are checked at run time. If a key ever runs into
 such a check, its edit is undone.
