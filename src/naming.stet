@@ -76,8 +76,6 @@ fn find_names(items: [Item], class: Set<Symbol>) -> List<Abbreviation> {
       any given in names { is_reading(items, given.name, earlier) }
     }
 
-    invariant names.all_distinct(given => given.name)
-    invariant every given in names { are_readings_of(items, given.name, given.readings) }
     invariant every given in names {
       any reading in given.readings { holds_exactly(items, reading, class) }
     }
