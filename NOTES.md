@@ -1,20 +1,9 @@
 # Notes
 
 ## Open questions about the spec
-- **Does a name count if only one of its readings is the class?** Here it does, as Pāṇini's *haL*
-  and *aṆ* do. The class is flagged, and every reading is shown.
-- **May a marker be repeated?** The spec speaks only of repeated sounds, but Pāṇini uses *Ṇ* twice.
-  So it may, and a name is read to each such marker after its sound, not just to the nearest.
-- **What is the count of repeats?** Here it's each listing of a sound after its first, so a sound
-  that's listed three times counts twice. Repeated markers aren't counted.
-- **Which sounds intrude, when several stretches could be meant?** Those in the stretch that holds
-  the whole class and the fewest other sounds. It starts at a sound of the class, and of equally
-  good stretches the earliest is shown.
-- **Are two names that are spelled alike one name?** With the sounds *h* and *ha*, both make *haL*.
-  Here they're two names, each with only its own readings. They could be one name with all of them.
-- **Should there be a limit on repeats?** There's none. Every reading is laid out and saved, and n
-  copies each of a sound and its marker have n × n. With 50 of each a key takes 0.03 s, and with 200
-  it takes over a second and the file has 6 MB. A limit would keep it quick, but refuse such rows.
+- **With no classes, what does the file list as spare?** The page Why then says only that there are
+  no classes yet. The file lists every marker and every copy of a repeated sound, since no class
+  needs them. It could list none.
 
 ## Rules that must always hold
 1. A class gets a name only when the stretch holds exactly its sounds, and it gets every such name.
@@ -24,8 +13,24 @@
 5. Moving a sound or a marker never loses, adds or reorders anything else.
 6. The names and the count of repeats, on the screen and in the file, are those of the rows there.
 7. My work comes back as I left it, and is never lost or overwritten without my being told.
+8. The page Why says that a repeat is needed exactly when no order without one names every class,
+   and the group that it shows really forces one.
+9. Removing any one item that the page lists takes the name from exactly the classes shown for it,
+   so from none if it's spare.
+10. Reading the page never changes my work.
 
 ## Other rules that a user would notice
+- A name counts even if only one of its readings is the class, as Pāṇini's *haL* and *aṆ* do. The
+  class is flagged, and every reading is shown.
+- A marker may be repeated. A name is read to each such marker after its sound, not just the nearest.
+- The count of repeats is each listing of a sound after its first, so a sound that's listed three
+  times counts twice. Repeated markers aren't counted.
+- The sounds that intrude are those in the stretch that holds the whole class and the fewest other
+  sounds. It starts at a sound of the class, and of equally good stretches the earliest is shown.
+- Names that are merely spelled alike are different names, each with only its own readings. The
+  sounds *h* and *ha* both make *haL*.
+- There's no limit on repeats. Every reading is laid out and saved, and n copies each of a sound and
+  its marker have n × n, so hundreds of copies are slow.
 - A class is a set of at least one sound. Its title is optional, and two classes may be alike.
   Its sounds are shown and saved in the order in which they were given, which doesn't affect its names.
 - The list of classes cuts off names and intruders that don't fit. The class's own pane has them all.
@@ -47,9 +52,30 @@
   carried is saved where it is.
 - An edit is saved within a quarter of a second, before Ctrl-Z, and on the way out. Just looking
   doesn't touch the file.
-- The abbreviations, intruders and count in a file are ignored when it's opened, and worked out again.
-  A damaged file, or one with an unknown field, is refused and left alone. So is `--lesson` with a
-  file that exists.
+- The file has `forcing_classes`, the places in the list of the group below, and `spare`, each spare
+  item's `row` and `place`. All count from 1, and both lists may be empty.
+- The abbreviations, intruders, count, `forcing_classes` and `spare` in a file may be missing. They're
+  ignored when it's opened, and worked out again. A damaged file, or one with an unknown field, is
+  refused and left alone. So is `--lesson` with a file that exists.
 - If a save fails, the screen says so and it's tried again. A file that something else has changed is
   overwritten only after `W`. Work that's still unsaved at the end is printed, and the exit code is 1.
   Edited work counts as unsaved again if, by the end, its file has been removed or changed.
+- `y` opens the page Why from any pane, and puts down whatever is being carried, where it is. Esc or
+  `y` closes it. All of it can be read at 80 by 24, by scrolling. With no classes it says only that
+  there are none yet. Otherwise it has four parts:
+  - **The saving** sets the sounds that the classes take, each listed in full, against the sounds
+    (copies included) and the markers in the rows.
+  - **Is a repeat needed?** depends on the classes alone. If none is, the order isn't given away.
+    Otherwise it shows a group of classes that can't all be named without one, but can once any one
+    is left out. Of several, it's the one whose last class is earliest in the list, then whose last
+    but one is, and so on. They're cut down to sounds that still force a repeat, and don't without
+    any one of them.
+  - **The verdict** says how many classes have no name, if any. Otherwise it's "No order has fewer
+    repeats" with none, or with one that's needed, "It can be done with no repeat" with some when
+    none is needed, and "Fewer repeats may be possible" with two or more when one is needed.
+  - **What each is for** lists every marker and every copy of a repeated sound, in the rows' order,
+    with its row and place. Under each are the classes that have a name now, and would have none if
+    it alone were removed, in their list's order. One that no class needs is spare, and if any is,
+    the page says to remove them one at a time. Enter on an item closes the page with the cursor on
+    it, in the rows.
+- With 100 sounds and 200 classes, the page opens within a second, and doesn't slow a carry.
