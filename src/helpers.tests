@@ -21,6 +21,11 @@ pub fn written(items: [Item]) -> Text {
 
 pub fn sounds_from(text: Str) -> Set<Symbol> { Set.of(symbol.parse_all(text)) }
 
+// Reads classes such as "a i; i u".
+pub fn members_from(text: Str) -> List<Set<Symbol>> {
+  text.split(';').map(class => sounds_from(class))
+}
+
 // Generated arrangements use few letters, so that sounds and markers often repeat, and markers are
 // often spelled like sounds.
 pub type Letter = a | b | c | d

@@ -58,3 +58,34 @@ pub fn sounds_of(items: [Item], stretch: Stretch) -> Set<Symbol> {
     all_stretches(items).first_where(one => one.stretch == stretch) else panic("it's a stretch")
   found.sounds
 }
+
+fn all_orders(sounds: [Symbol]) -> List<List<Symbol>> {
+  last = sounds.last() else return [[]]
+  all_orders(sounds[..sounds.size - 1]).flat_map(shorter => {
+    List.filled_by(sounds.size, at => shorter[..at] + [last] + shorter[at..])
+  })
+}
+
+// Tries every order with each sound once. Another marker never takes a name away, so each sound is
+// given one.
+pub fn forces_repeat(classes: [Set<Symbol>]) -> Bool {
+  sounds = Set.of(classes.flat_map(class => class.keys())).keys()
+  not all_orders(sounds).any(order => {
+    all = all_stretches(order.flat_map(sound => [Item.sound(sound), Item.marker(sound)]))
+    classes.all(class => all.any(one => one.sounds == class))
+  })
+}
+
+// Counting in binary goes through the groups by their last class, then their last but one, and so on.
+pub fn forcing_group(classes: [Set<Symbol>]) -> List<Size> {
+  for bits in 0..1 << classes.size {
+    group = List.filled_by(classes.size, at => Size(at)).filter(at => (bits >> at) & 1 == 1)
+    needs_each = group.all(left_out => {
+      not forces_repeat(group.filter(at => at != left_out).map(at => classes[at]))
+    })
+
+    if needs_each and forces_repeat(group.map(at => classes[at])) { return group }
+  }
+
+  []
+}
