@@ -9,7 +9,13 @@ import ./workbench { Class, Workbench }
 
 // The fields with defaults are for whoever reads the file. Apart from a title, they're worked out
 // again when it's opened, so editing them can't give a class a name.
-data Saved { repeats: Size = 0, rows: List<SavedRow>, classes: List<SavedClass> }
+data Saved {
+  repeats: Size = 0,
+  forcing_classes: List<Size> = [],
+  rows: List<SavedRow>,
+  classes: List<SavedClass>,
+}
+
 data SavedRow { sounds: Text, marker: Text? }
 
 data SavedClass {
@@ -42,7 +48,12 @@ fn saved_form(bench: Workbench) -> Saved {
     saved_class(bench.items, bench.classes[at], bench.verdicts[at])
   })
 
-  Saved { repeats: bench.repeats, rows: rows.map(row => saved_row(bench.items, row)), classes }
+  Saved {
+    repeats: bench.repeats,
+    forcing_classes: bench.forcing_group.map(at => at + 1),
+    rows: rows.map(row => saved_row(bench.items, row)),
+    classes,
+  }
 }
 
 spec fn are_saved_rows(items: [Item], rows: [Row], saved: [SavedRow]) -> Bool {

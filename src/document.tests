@@ -1,4 +1,5 @@
-import ./helpers { Letter, SmallItem, items_from, sounds_from }
+import ./editor { Editor }
+import ./helpers { Letter, SmallItem, items_from, sounds_from, work_from }
 import ./lessons { Lesson }
 import ./model
 
@@ -8,7 +9,8 @@ test "the file has the rows, the abbreviations with their readings, and the coun
     Class { title: "", members: sounds_from("y") },
   ]
   expected = [
-    `{"repeats":1,"rows":[{"sounds":"h","marker":"K"},{"sounds":"y h","marker":"L"},{"sounds":"s"}],`,
+    `{"repeats":1,"forcing_classes":[],`,
+    `"rows":[{"sounds":"h","marker":"K"},{"sounds":"y h","marker":"L"},{"sounds":"s"}],`,
     `"classes":[{"title":"both","sounds":"y h","abbreviations":[`,
     `{"name":"haL","first":"h","marker":"L","readings":[`,
     `{"from_row":1,"to_row":2,"sounds":"h y","is_exact":true},`,
@@ -115,6 +117,33 @@ test "names and counts in a file aren't believed" {
   bench = Lesson.panini.workbench()
   edited = decode(encode(bench).replace(`"h y v r"`, `"y v r"`))
   expect edited.repeats == 0 and edited.named_count() == 35
+}
+
+fn saved_from(bench: Workbench) -> Saved { json.decode<Saved>(encode(bench)) }
+
+test "the file has the group that forces a repeat, counted from 1" {
+  expect saved_from(Lesson.panini.workbench()).forcing_classes == [10, 13, 38]
+  expect saved_from(work_from("a i [K] u a [L]", "a i; u a")).forcing_classes == []
+}
+
+test "the saved group follows the classes, through edits of the rows and undo" {
+  var editor = Editor(work_from("a i u e", "a i; i u; u e; e a; a u"))
+  editor.add_marker()
+  expect saved_from(editor.bench.value).forcing_classes == [1, 2, 3, 4]
+  editor.select_class(3)
+  editor.remove_class()
+  expect saved_from(editor.bench.value).forcing_classes == [1, 2, 4]
+  editor.undo()
+  expect saved_from(editor.bench.value).forcing_classes == [1, 2, 3, 4]
+  editor.put_class(Class { title: "", members: sounds_from("u a") }, replacing: 2)
+  expect saved_from(editor.bench.value).forcing_classes == [1, 2, 3]
+}
+
+test "a file's own group isn't believed, and an older file has none" {
+  said = each(`"forcing_classes":[1,2],`, `"forcing_classes":[0,99],`, "")
+  rows = `"rows":[{"sounds":"a i","marker":"K"},{"sounds":"u a","marker":"L"}]`
+  classes = `"classes":[{"sounds":"a i"},{"sounds":"u a"}]`
+  expect decode("\{{said}{rows},{classes}}") == work_from("a i [K] u a [L]", "a i; u a")
 }
 
 fn refusal(rows: Str, classes: Str) -> Text {

@@ -285,7 +285,7 @@ fn Editor.insert_after_cursor(edit self, added: [Item]) {
 }
 
 fn Editor.set_items(edit self, take items: List<Item>, cursor: Size) {
-  @bench = Frozen.of(Workbench(items, copy @bench.classes))
+  @bench = Frozen.of(@bench.with_items(items))
   @cursor = cursor
 }
 

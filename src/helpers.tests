@@ -1,6 +1,7 @@
 // Short ways to write arrangements and classes in tests.
 import ./arrangement { Item }
 import ./symbol { Symbol }
+import ./workbench { Class, Workbench }
 
 // Reads an arrangement such as "a i u [Ṇ] e o [Ṅ]".
 pub fn items_from(text: Str) -> List<Item> {
@@ -24,6 +25,10 @@ pub fn sounds_from(text: Str) -> Set<Symbol> { Set.of(symbol.parse_all(text)) }
 // Reads classes such as "a i; i u".
 pub fn members_from(text: Str) -> List<Set<Symbol>> {
   text.split(';').map(class => sounds_from(class))
+}
+
+pub fn work_from(rows: Str, classes: Str) -> Workbench {
+  Workbench(items_from(rows), members_from(classes).map(members => Class { title: "", members }))
 }
 
 // Generated arrangements use few letters, so that sounds and markers often repeat, and markers are

@@ -76,7 +76,8 @@ pub fn forces_repeat(classes: [Set<Symbol>]) -> Bool {
   })
 }
 
-// Counting in binary goes through the groups by their last class, then their last but one, and so on.
+// Counting in binary goes through the groups by their last class, then their last but one, and so
+// on.
 pub fn forcing_group(classes: [Set<Symbol>]) -> List<Size> {
   for bits in 0..1 << classes.size {
     group = List.filled_by(classes.size, at => Size(at)).filter(at => (bits >> at) & 1 == 1)

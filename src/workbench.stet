@@ -1,7 +1,8 @@
 // A student's work: the classes that are required, the arrangement, and what follows from them.
 import ./arrangement { Item }
+import ./forcing
 import ./naming { Members, Verdict }
-import ./symbol
+import ./symbol { Symbol }
 
 pub data Class { title: Text, members: Members }
 
@@ -10,6 +11,8 @@ pub fn Class.label(self) -> Text {
   if @title.is_empty() { symbol.spaced(@members) } else { @title }
 }
 
+pub fn members_of(classes: [Class]) -> List<Set<Symbol>> { classes.map(class => class.members) }
+
 // A workbench never changes. An edit makes a new one, so the verdicts are worked out once for each
 // edit, and not for each frame.
 pub type Workbench {
@@ -17,6 +20,8 @@ pub type Workbench {
   pub readonly classes: List<Class>,
   pub readonly verdicts: List<Verdict>,
   pub readonly repeats: Size,
+  // The positions of the classes that force a repeat. It's empty if none is needed.
+  pub readonly forcing_group: List<Size>,
 }
   // **Never stale.** The verdicts and the count are those of these very items.
   claim @verdicts.size == @classes.size and every at in 0..@classes.size {
@@ -27,9 +32,27 @@ pub type Workbench {
 pub fn Workbench.new(take items: List<Item>, take classes: List<Class>) -> Workbench {
   claim result.items == old items and identical(result.classes, old classes)
 
+  forcing_group = forcing.find_group(members_of(classes))
+  judged(items, classes, forcing_group)
+}
+
+// The group depends on the classes alone, so a carry doesn't have to wait for that search.
+pub fn Workbench.with_items(self, take items: List<Item>) -> Workbench {
+  claim result.items == old items and identical(result.classes, @classes)
+
+  judged(items, copy @classes, copy @forcing_group)
+}
+
+fn judged(
+  take items: List<Item>,
+  take classes: List<Class>,
+  take forcing_group: List<Size>,
+) -> Workbench {
+  claim result.items == old items and identical(result.classes, old classes)
+
   verdicts = classes.map(class => naming.judge(items, class.members))
   repeats = arrangement.count_repeats(items)
-  Workbench { items, classes, verdicts, repeats }
+  Workbench { items, classes, verdicts, repeats, forcing_group }
 }
 
 // Reports whether an edit has changed nothing. `==` won't do, since it ignores the order of a
