@@ -2,6 +2,7 @@
 import json { Json }
 import ./arrangement { Item, Row, are_rows_of, is_row }
 import ./naming { Abbreviation, Members, Verdict }
+import ./purposes { Purpose }
 import ./readings { Reading }
 import ./stretches { Stretch, is_stretch }
 import ./symbol { Symbol, lists, spaced }
@@ -12,10 +13,12 @@ import ./workbench { Class, Workbench }
 data Saved {
   repeats: Size = 0,
   forcing_classes: List<Size> = [],
+  spare: List<SavedPlace> = [],
   rows: List<SavedRow>,
   classes: List<SavedClass>,
 }
 
+data SavedPlace { row: Size, place: Size }
 data SavedRow { sounds: Text, marker: Text? }
 
 data SavedClass {
@@ -51,9 +54,14 @@ fn saved_form(bench: Workbench) -> Saved {
   Saved {
     repeats: bench.repeats,
     forcing_classes: bench.forcing_group.map(at => at + 1),
+    spare: saved_spare(purposes.find_all(bench)),
     rows: rows.map(row => saved_row(bench.items, row)),
     classes,
   }
+}
+
+fn saved_spare(listed: [Purpose]) -> List<SavedPlace> {
+  listed.filter(one => one.is_spare()).map(one => SavedPlace { row: one.row, place: one.place })
 }
 
 spec fn are_saved_rows(items: [Item], rows: [Row], saved: [SavedRow]) -> Bool {

@@ -10,6 +10,7 @@ test "the file has the rows, the abbreviations with their readings, and the coun
   ]
   expected = [
     `{"repeats":1,"forcing_classes":[],`,
+    `"spare":[{"row":1,"place":1},{"row":1,"place":2},{"row":2,"place":2}],`,
     `"rows":[{"sounds":"h","marker":"K"},{"sounds":"y h","marker":"L"},{"sounds":"s"}],`,
     `"classes":[{"title":"both","sounds":"y h","abbreviations":[`,
     `{"name":"haL","first":"h","marker":"L","readings":[`,
@@ -61,6 +62,10 @@ test "the file's text says what the model does" (small: ModelItems, one: Letter,
   sounds = items.filter(item => item is :sound(_))
   expect saved.repeats == sounds.size - Set.of(sounds).size
   expect saved.classes == classes.map(members => model_class(items, members))
+
+  all_listed = model.purposes_of(items, [classes[0], classes[1]])
+  spare = all_listed.filter(listed => listed.needed_by.is_empty())
+  expect saved.spare == spare.map(listed => SavedPlace { row: listed.row, place: listed.place })
 }
 
 test "each lesson reads back" {
@@ -139,8 +144,19 @@ test "the saved group follows the classes, through edits of the rows and undo" {
   expect saved_from(editor.bench.value).forcing_classes == [1, 2, 3]
 }
 
-test "a file's own group isn't believed, and an older file has none" {
-  said = each(`"forcing_classes":[1,2],`, `"forcing_classes":[0,99],`, "")
+fn saved_spare_of(bench: Workbench) -> List<(Size, Size)> {
+  saved_from(bench).spare.map(one => (one.row, one.place))
+}
+
+test "the file has the row and the place of each spare item" {
+  expect saved_spare_of(Lesson.panini.workbench()) == []
+  expect saved_spare_of(work_from("a i a [K] [L]", "a i")) == [(1, 1), (1, 3), (1, 4), (2, 1)]
+  expect saved_spare_of(Workbench(items_from("a [K]"), [])) == [(1, 2)]
+}
+
+test "a file's own group and spare items aren't believed, and an older file has neither" {
+  said =
+    each(`"forcing_classes":[1,2],`, `"forcing_classes":[0,99],"spare":[{"row":9,"place":0}],`, "")
   rows = `"rows":[{"sounds":"a i","marker":"K"},{"sounds":"u a","marker":"L"}]`
   classes = `"classes":[{"sounds":"a i"},{"sounds":"u a"}]`
   expect decode("\{{said}{rows},{classes}}") == work_from("a i [K] u a [L]", "a i; u a")

@@ -1,6 +1,7 @@
 // A model, from the spec's words, that tries every pair of a sound and a later marker.
 import ./arrangement { Item }
 import ./naming { Abbreviation, Members, Name, Verdict }
+import ./purposes { Purpose }
 import ./stretches { Intrusion, Stretch }
 import ./symbol { Symbol }
 
@@ -89,4 +90,27 @@ pub fn forcing_group(classes: [Set<Symbol>]) -> List<Size> {
   }
 
   []
+}
+
+pub fn has_name(items: [Item], class: Set<Symbol>) -> Bool {
+  all_stretches(items).any(one => one.sounds == class)
+}
+
+// Removes each marker and each copy of a repeated sound in turn, and sees which names are lost.
+pub fn purposes_of(items: [Item], classes: [Set<Symbol>]) -> List<Purpose> {
+  var listed = List<Purpose>(), row: Size = 1, place: Size = 1
+  for at, item in items {
+    others = items[..at] + items[at + 1..]
+    if item is :marker(_) or others.has(item) {
+      needed_by = List.filled_by(classes.size, class => Size(class)).filter(class => {
+        has_name(items, classes[class]) and not has_name(others, classes[class])
+      })
+
+      listed.push(Purpose { at, row, place, needed_by })
+    }
+
+    (row, place) = if item is :marker(_) { (row + 1, 1) } else { (row, place + 1) }
+  }
+
+  listed
 }
