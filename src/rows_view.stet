@@ -114,7 +114,7 @@ spec fn is_drawn_as(items: [Item], item: Item, text: Str) -> Bool {
 }
 
 // Puts a sound in quotes if its own spelling would pass for a marker or a repeat.
-fn undisguised(sound: Symbol) -> Text {
+pub fn undisguised(sound: Symbol) -> Text {
   claim result == sound or result == "“{sound}”"
   claim not result.is_empty() and not result.starts_with("[") and not result.ends_with("*")
 
