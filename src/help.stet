@@ -19,6 +19,7 @@ const all_keys: List<(Text, Text)> = [
   ("c", "enter a class"),
   ("n  p", "show the next or the previous class"),
   ("Tab", "go to the classes, to their readings, and back to the rows"),
+  ("y", "see why the order is economical, and what each marker is for"),
   ("u  U", "undo and redo"),
   ("q", "quit. The work is saved as you go"),
 ]
@@ -35,8 +36,11 @@ pub fn page() -> Bool {
       Run { text: "other sound", style: styles.intruder },
       Run { text: " in it intrudes." },
     ])
-    ui.column(() => for (key, meaning) in all_keys { key_line([(key.pad_end(7), meaning)]) })
-    key_line([("Esc", "close")])
+    ui.column(() => {
+      for (key, meaning) in all_keys { key_line([(key.pad_end(7), meaning)]) }
+      key_line([("Esc", "close")])
+    })
+
     is_closed = ui.is_pressed(:escape) or ui.is_pressed(:char('?')) or ui.is_pressed(:char('q'))
   }))
 
@@ -44,6 +48,12 @@ pub fn page() -> Bool {
 }
 
 pub fn footer(editor: Editor) {
+  if ui.has_focus("passages") {
+    key_line([("↑ ↓", "scroll"), ("PgUp PgDn", "a screen at a time")])
+    key_line([("Esc y", "close")])
+    return
+  }
+
   if ui.has_focus("classes") {
     key_line([("↑ ↓", "choose"), ("e", "change"), ("x", "remove")])
   } else if ui.has_focus("details") {
@@ -71,6 +81,7 @@ pub fn footer(editor: Editor) {
     ("n p", "other class"),
     ("Tab", "next pane"),
     ("u", "undo"),
+    ("y", "why"),
     ("?", "help"),
     ("q", "quit"),
   ])

@@ -60,6 +60,29 @@ test "looking at a file doesn't change it" with scenarios {
   })
 }
 
+test "reading the page Why doesn't change a file, whatever that says of the group" with scenarios {
+  rows = `"rows":[{"sounds":"a i","marker":"K"},{"sounds":"u a","marker":"L"}]`
+  contents = `{"forcing_classes":[1,2],` + rows + `,"classes":[{"sounds":"a i"},{"sounds":"u a"}]}`
+  with_work(() => {
+    write_file("work.json", contents)
+    app = launch()
+    press(app, "y", "It can be done with no repeat")
+    expect screen(app).contains("No repeat is needed")
+    wait(1s)
+    press(app, "yu", "y why")
+    expect quit(app) == 0 and read_file("work.json") == contents
+  })
+}
+
+test "a save that fails is reported while the page Why is open" with scenarios {
+  with_work(() => {
+    app = launch()
+    set_disk_fault(:full)
+    press(app, "my", "Not saved")
+    expect screen(app).contains("The saving") and screen(app).contains("Esc y close")
+  })
+}
+
 test "a class's sounds come back in the order that they were last given" with scenarios {
   with_work(() => {
     app = launch()
@@ -97,7 +120,7 @@ test "the last edit is saved before Ctrl-Z stops the program" with scenarios {
 }
 
 test "an edit is soon saved, whatever is opened or pressed after it" with scenarios {
-  opening = each("", "c", "?", " ")
+  opening = each("", "c", "?", "y", " ")
   control = Char(u8(each(0..27)))
   with_work(() => {
     launch().type_text("m{opening}{control}")

@@ -6,6 +6,7 @@ import ./forms { Form }
 import ./help
 import ./rows_view
 import ./styles
+import ./why_view { Page }
 import ./workbench { Workbench }
 
 const welcome = """
@@ -14,7 +15,7 @@ const welcome = """
   Then order them, and press m to close a row with a marker.
   """
 
-pub data App { editor: Editor, form: Form? = none, shows_help: Bool = false }
+pub data App { editor: Editor, form: Form? = none, shows_help: Bool = false, why: Page? = none }
 
 pub fn show(edit app: App) {
   header(app.editor.bench.value)
@@ -33,11 +34,17 @@ pub fn show(edit app: App) {
   if ui.is_pressed(:char('p')) { app.editor.step_class(:back) }
   if ui.is_pressed(:char('u')) { app.editor.undo() }
   if ui.is_pressed(:char('U')) { app.editor.redo() }
+  if ui.is_pressed(:char('y')) {
+    app.editor.put_down()
+    app.why = Page(app.editor.bench.value)
+  }
+
   if ui.is_pressed(:char('?')) { app.shows_help = true }
   if ui.is_pressed(:char('q')) { ui.quit() }
 
   if edit app.form is some(form) and form.show(edit app.editor) { app.form = none }
   if app.shows_help and help.page() { app.shows_help = false }
+  if edit app.why is some(page) and page.show() { app.why = none }
 }
 
 fn header(bench: Workbench) {

@@ -1,11 +1,13 @@
 // A Session runs the view with no terminal.
+import extra/tui
 import ./arrangement { Item }
-import ./helpers { Letter, SmallItem, written }
+import ./helpers { Letter, SmallItem, work_from, written }
 import ./lessons { Lesson }
 import ./model
 import ./naming { Members }
 import ./stretches { Stretch }
 import ./symbol { Symbol }
+import ./why
 
 const up = "\x1b[A"
 const down = "\x1b[B"
@@ -22,9 +24,11 @@ fn Student.new(take bench: Workbench, size: (Int, Int) = (80, 24)) -> Student {
 }
 
 // Returns the text on the screen after these keys.
-fn Student.press(edit self, keys: Str) -> Text {
+fn Student.press(edit self, keys: Str) -> Text { @frame_after(keys).text() }
+
+fn Student.frame_after(edit self, keys: Str) -> tui.Frame {
   @session.send_keys(keys, uses_alt: false)
-  @session.render((edit provider) => with ui.View = edit provider { show(edit @app) }).text()
+  @session.render((edit provider) => with ui.View = edit provider { show(edit @app) })
 }
 
 fn Student.rows_after(edit self, keys: Str) -> Text {
@@ -357,6 +361,95 @@ test "all of the help fits on the screen, and keys don't edit behind it" {
   expect not student.app.shows_help and not student.session.has_quit()
 }
 
+test "the hints and the help mention the page Why" {
+  var student = Student(Workbench([], []))
+  expect student.press("").contains("y why  ? help  q quit")
+  expect student.press("?").contains("y       see why the order is economical")
+}
+
+test "y opens the page from any pane, and Esc or y goes back to that pane" {
+  var student = Student(work_from("a i [K]", "a i"))
+  before = student.press("\t".repeat(each(0..3)))
+  expect has_in_order(student.press("y"), ["The saving", "What each is for", "Esc y close"])
+  expect student.press(each(escape, "y")) == before
+}
+
+test "in a form, y is a sound" {
+  var student = Student(Workbench([], []))
+  expect student.rows_after("cy\r") == "y" and student.app.why is none
+}
+
+test "with no classes, the page says only that" {
+  var student = Student(Workbench(helpers.items_from("a a [K]"), []))
+  expect student.read_why() == "Therearenoclassesyet."
+}
+
+test "opening the page puts down what's carried, where it is, as one step to undo" {
+  var student = Student(work_from("a i u [K]", "i a"))
+  expect student.press(" {right}{right}y").contains("1 class has no name")
+  expect student.rows_after("{escape}{escape}") == "i u a [K]"
+  expect student.rows_after("u") == "a i u [K]"
+}
+
+fn without_spaces(text: Str) -> Text { text.words().list().join("") }
+
+// Opens the page, and returns each part of it that's highlighted on the way down. Spaces are left
+// out, since a line may also break inside a long word.
+fn Student.read_why(edit self) -> Text {
+  var frame = @frame_after("y"), seen = ""
+  loop {
+    seen += without_spaces(ui.highlighted_text(frame))
+    before = copy @app.why
+    frame = @frame_after(down)
+    if @app.why == before { return seen }
+  }
+}
+
+fn expect_all_of_why(bench: Workbench) {
+  texts = why.explain(bench).map(passage => {
+    (passage.heading else "") + passage.text + passage.classes.map(class => "·{class}").join("")
+  })
+
+  var student = Student(bench)
+  expect student.read_why() == without_spaces(texts.join(""))
+}
+
+test "all of a lesson's page can be read at 80 by 24" {
+  expect_all_of_why(each(Lesson.all).workbench())
+}
+
+test "so can a large group, an item that many classes need, and long titles and spellings" {
+  ring = List.filled_by(30, at => "s{at} s{(at + 1) % 30}").join("; ")
+  expect_all_of_why(work_from("s0 s1 [K]", ring + "; s1 s0".repeat(40)))
+
+  long = each("ṭh", "音", "कि").repeat(900)
+  class = workbench.Class { title: "one\n".repeat(30) + "{long} end", members: Set.of([long]) }
+  expect_all_of_why(Workbench(helpers.items_from("{long} [K] {long}"), [class]))
+}
+
+test "the page is of the work as it is each time, through undo" {
+  var student = Student(work_from("a i u e", "a i; i u; u e; e a; a u"))
+  first_group = ["a i → a i", "i u → i u", "u e → u e", "e a → e a", "The verdict"]
+  expect has_in_order(student.press("y"), first_group)
+  screen = student.press("y\t{down.repeat(3)}xy")
+  expect has_in_order(screen, ["a i → a i", "i u → i u", "a u → a u"]) and screen.count("→") == 3
+  expect has_in_order(student.press("yuy"), first_group)
+}
+
+test "no keys on the page change the work, or what there is to undo and redo" (choices: Choices) {
+  var student = Student(work_from("a i a [K] [L]", "a i"))
+  expect student.rows_after("xxuy") == "i a [K] [L]"
+  before = student.app.editor.bench
+  for choice in choices {
+    _ = student.press(strokes[choice % strokes.size])
+    if student.app.why is none { _ = student.press("y") }
+  }
+
+  expect student.app.editor.bench.is_same_work(before.value)
+  expect student.rows_after("yU") == "a [K] [L]"
+  expect student.rows_after("uu") == "a i a [K] [L]"
+}
+
 const strokes: [Str] = [
   up,
   down,
@@ -379,6 +472,7 @@ const strokes: [Str] = [
   "u",
   "U",
   "?",
+  "y",
   "c",
   "ca i\r",
   "ci u\tअ\r",
