@@ -52,6 +52,16 @@ pub fn Editor.go(edit self, motion: Motion) {
   }
 }
 
+// Puts the cursor on an item, and leaves behind whatever is being carried.
+pub fn Editor.go_to(edit self, at: Size) {
+  require at < @bench.items.size
+
+  claim @cursor == at and identical(@bench, old @bench)
+
+  @put_down()
+  @cursor = at
+}
+
 fn cursor_target(items: [Item], at: Size, motion: Motion) -> Size {
   rows = rows_of(items)
   row = row_at(items, at)

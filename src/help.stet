@@ -49,7 +49,7 @@ pub fn page() -> Bool {
 
 pub fn footer(editor: Editor) {
   if ui.has_focus("passages") {
-    key_line([("↑ ↓", "scroll"), ("PgUp PgDn", "a screen at a time")])
+    key_line([("↑ ↓", "scroll, and choose an item"), ("Enter", "go to that item in the rows")])
     key_line([("Esc y", "close")])
     return
   }

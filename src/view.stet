@@ -44,7 +44,21 @@ pub fn show(edit app: App) {
 
   if edit app.form is some(form) and form.show(edit app.editor) { app.form = none }
   if app.shows_help and help.page() { app.shows_help = false }
-  if edit app.why is some(page) and page.show() { app.why = none }
+  why_page(edit app)
+}
+
+fn why_page(edit app: App) {
+  edit page = app.why else return
+  match page.show() {
+    :open => return
+    :closed => {}
+    :chose(at) => {
+      app.editor.go_to(at)
+      ui.focus("rows")
+    }
+  }
+
+  app.why = none
 }
 
 fn header(bench: Workbench) {

@@ -436,6 +436,44 @@ test "the page is of the work as it is each time, through undo" {
   expect has_in_order(student.press("yuy"), first_group)
 }
 
+test "a student chooses spare items and removes them, from whichever pane" {
+  var student = Student(work_from("a i a [K] [L]", "a i"))
+  var screen = student.press("\t".repeat(each(0..3)) + "y")
+  expect screen.count("is spare.") == 4 and screen.contains("It can be done with no repeat")
+  expect ui.highlighted_text(student.frame_after(down.repeat(6))).contains("[K] (row 1, place 4)")
+
+  expect student.rows_after("\rxy") == "a i a [L]"
+  expect has_in_order(student.press(""), [
+    "a (row 1, place 1) is spare.",
+    "a (row 1, place 3) is spare.",
+    "[L] (row 1, place 4) is needed by:",
+    "· a i",
+  ])
+
+  expect student.rows_after("{down.repeat(4)}\rxy") == "i a [L]"
+  screen = student.press("")
+  expect screen.count("(row ") == 1 and screen.contains("No order has fewer repeats")
+}
+
+test "Enter goes to each item in turn, and does nothing above the items" {
+  bench = Lesson.panini.workbench()
+  downs = each(0..20)
+  var student = Student(bench)
+  _ = student.press("\ty{down.repeat(downs)}\r")
+  if downs < 4 {
+    expect student.app.why is not none and student.app.editor.cursor == 0
+  } else {
+    listed = model.purposes_of(bench.items, [])
+    expect student.app.why is none and student.session.focused_name() == "rows"
+    expect student.app.editor.cursor == listed[downs - 4].at
+  }
+}
+
+test "Enter goes to an item from anywhere in a long list of its classes" {
+  var student = Student(work_from("a i [K] u", "a i" + "; i a".repeat(40)))
+  expect student.rows_after("y{end}\rx") == "a i u"
+}
+
 test "no keys on the page change the work, or what there is to undo and redo" (choices: Choices) {
   var student = Student(work_from("a i a [K] [L]", "a i"))
   expect student.rows_after("xxuy") == "i a [K] [L]"

@@ -12,14 +12,14 @@ const text_width = 74
 const max_entry_lines = 8
 
 data Line { text: Text, style: Style = styles.plain }
-data Entry { lines: List<Line> }
+data Entry { lines: List<Line>, item: Size? }
 
 // The work can't change while the page is open, so it's laid out just once.
 pub type Page { entries: Frozen<List<Entry>>, selected: Size = 0 }
 
 pub fn Page.new(bench: Workbench) -> Page {
   entries = why.explain(bench).flat_map(passage => {
-    lines_of(passage).chunks(max_entry_lines).map(lines => Entry { lines })
+    lines_of(passage).chunks(max_entry_lines).map(lines => Entry { lines, item: passage.item })
   })
 
   Page { entries: Frozen.of(entries) }
@@ -43,18 +43,21 @@ fn add_wrapped(edit lines: List<Line>, prefix: Str, text: Str) {
   }
 }
 
-// Draws the page, and returns true when it's closed.
-pub fn Page.show(edit self) -> Bool {
+// `chose` has the position in the rows of the item that the student wants to go to.
+pub type Outcome = open | closed | chose(Size)
+
+pub fn Page.show(edit self) -> Outcome {
   // The foot of the screen stays in sight, for the keys and for any word of a failed save.
-  var is_closed = false
+  var outcome = Outcome.open
   ui.dialog("why", "Why", width: :fill, height: :percent(84), () => {
     entries = @entries
     @selected = ui.list("passages", entries.size, @selected, at => {
       for line in entries[at].lines { ui.text(line.text, style: line.style) }
     })
 
-    is_closed = ui.is_pressed(:escape) or ui.is_pressed(:char('y'))
+    if ui.is_pressed(:escape) or ui.is_pressed(:char('y')) { outcome = :closed }
+    if entries[@selected].item is some(at) and ui.is_pressed(:enter) { outcome = :chose(at) }
   })
 
-  is_closed
+  outcome
 }
