@@ -16,7 +16,13 @@ END = "\x1b[F"
 signal.alarm(120)  # A hang fails the test.
 
 
-def edit(work, keys):
+def read_until(keyboard, text):
+    screen = b""
+    while text not in screen:
+        screen += os.read(keyboard, 4096)
+
+
+def edit(work, keys, reads_why=False):
     """Opens the work, types the keys, quits, and returns what was saved."""
     with open("work.json", "w", encoding="utf-8") as file:
         json.dump(work, file)
@@ -28,9 +34,15 @@ def edit(work, keys):
     program = subprocess.Popen(command, stdin=terminal, stdout=terminal)
     os.close(terminal)
 
-    screen = b""
-    while b"named" not in screen:
-        screen += os.read(keyboard, 4096)
+    read_until(keyboard, b"named")
+    if reads_why:
+        asked = time.monotonic()
+        os.write(keyboard, b"y")
+        read_until(keyboard, b"The saving")
+        waited = time.monotonic() - asked
+        assert waited < 1, f"the page Why took {waited:.2f} s to open"
+        os.write(keyboard, b"y")
+
     os.write(keyboard, (keys + "q").encode())
     try:
         while os.read(keyboard, 4096):
@@ -74,3 +86,30 @@ saved = edit(
     "ci\r",
 )
 assert [each["abbreviations"][0]["name"] for each in saved["classes"]] == ["aK"] * 2500 + ["iK"]
+
+# 100 sounds and 200 classes, of which the last hundred make a ring that forces a repeat. Carrying
+# the first sound past its marker leaves that marker spare.
+saved = edit(
+    {
+        "rows": [{"sounds": f"s{at}", "marker": f"M{at}"} for at in range(100)],
+        "classes": [{"sounds": sounds(0, 100)}] * 100
+        + [{"sounds": f"s{at} s{(at + 1) % 100}"} for at in range(100)],
+    },
+    " " + RIGHT,
+    reads_why=True,
+)
+assert saved["forcing_classes"] == list(range(101, 201))
+assert saved["spare"] == [{"row": 1, "place": 1}]
+
+# As many, with half of the sounds repeated in the open row. Every class needs most of their first
+# copies, so the page has thousands of lines.
+saved = edit(
+    {
+        "rows": [{"sounds": sounds(0, 100), "marker": "K"}, {"sounds": sounds(50, 100)}],
+        "classes": [{"sounds": sounds(at // 3, 100)} for at in range(200)],
+    },
+    " " + RIGHT,
+    reads_why=True,
+)
+assert saved["forcing_classes"] == []
+assert saved["spare"] == [{"row": 2, "place": place} for place in range(1, 51)]
