@@ -27,6 +27,10 @@ pub spec fn holds_exactly(items: [Item], stretch: Stretch, class: Set<Symbol>) -
     and every sound: Symbol { holds(items, stretch, sound) == class.has(sound) }
 }
 
+pub spec fn has_name(items: [Item], class: Set<Symbol>) -> Bool {
+  any stretch: Stretch { holds_exactly(items, stretch, class) }
+}
+
 // Returns the sounds that a stretch holds, in its own order.
 pub fn sounds_in(items: [Item], stretch: Stretch) -> Set<Symbol> {
   require stretch.first < stretch.marker < items.size
