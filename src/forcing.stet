@@ -71,5 +71,7 @@ fn numbers_of(class: Set<Symbol>, sounds: Set<Symbol>) -> Set<Size> {
 
 // With a marker after each sound, every class that's unbroken has a name.
 fn Numbered.forces(self, group: [Size]) -> Bool {
+  proved require ordering.is_problem(@sounds.size, @classes, group)
+
   not ordering.can_order(@sounds.size, @classes, group)
 }
