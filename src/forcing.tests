@@ -10,13 +10,13 @@ fn classes_of(lesson: Lesson) -> List<Set<Symbol>> {
 test "three of Pāṇini's classes force a repeat, and y, l and h show it" {
   classes = classes_of(:panini)
   expect find_group(classes) == [9, 12, 37]
-  expect find_sounds(classes, [9, 12, 37]) == sounds_from("y l h")
+  expect cut_down([classes[9], classes[12], classes[37]]) == members_from("y h; y l; l h")
 }
 
 test "in the lesson on repeats it's h, a semivowel and a sibilant, and the vowels need none" {
   classes = classes_of(:repeat)
   expect find_group(classes) == [2, 3, 4]
-  sounds = find_sounds(classes, [2, 3, 4])
+  sounds = all_sounds(cut_down(classes[2..]))
   expect sounds.size == 3 and sounds.has("h")
   expect sounds.has_any(sounds_from("y r l v")) and sounds.has_any(sounds_from("ś ṣ s"))
   expect find_group(classes_of(:vowels)).is_empty()
@@ -25,7 +25,7 @@ test "in the lesson on repeats it's h, a semivowel and a sibilant, and the vowel
 test "the earliest group is taken, though a later one is smaller" {
   classes = members_from("a i; i u; u e; e a; a u")
   expect find_group(classes) == [0, 1, 2, 3]
-  expect find_sounds(classes, [0, 1, 2, 3]) == sounds_from("a i u e")
+  expect cut_down(classes[..4]) == classes[..4]
   expect find_group(members_from("a i; i u; u e; a u")) == [0, 1, 3]
 }
 
@@ -46,8 +46,9 @@ test "the group is the model's, and its sounds force a repeat with none to spare
   expect group == model.forcing_group(classes)
   if group.is_empty() { return }
 
-  sounds = find_sounds(classes, group)
-  shown = group.map(at => classes[at].filter(sound => sounds.has(sound)))
+  shown = cut_down(group.map(at => classes[at]))
+  sounds = Set.of(shown.flat_map(class => class.keys()))
+  expect shown == group.map(at => classes[at].filter(sound => sounds.has(sound)))
   expect model.forces_repeat(shown)
   for left_out in sounds {
     expect not model.forces_repeat(shown.map(class => class.filter(sound => sound != left_out)))
@@ -62,5 +63,6 @@ test "a ring of a hundred pairs is found among a hundred classes that do no harm
 
   group = find_group(classes)
   expect group == List.filled_by(100, at => 2 * at + 1)
-  expect find_sounds(classes, group).size == 100
+  ring = group.map(at => classes[at])
+  expect cut_down(ring) == ring
 }

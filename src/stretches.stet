@@ -31,6 +31,17 @@ pub spec fn has_name(items: [Item], class: Set<Symbol>) -> Bool {
   any stretch: Stretch { holds_exactly(items, stretch, class) }
 }
 
+// Where a stretch starts once it has lost its first sound.
+pub spec fn next_sound(items: [Item], from: Int) -> Int {
+  require 0 <= from <= items.size
+  decreases items.size - from
+
+  claim from <= result <= items.size and (result == items.size or items[result] is :sound(_))
+  claim every at in from..result { items[at] is :marker(_) }
+
+  if from == items.size or items[from] is :sound(_) { from } else { next_sound(items, from + 1) }
+}
+
 // Returns the sounds that a stretch holds, in its own order.
 pub fn sounds_in(items: [Item], stretch: Stretch) -> Set<Symbol> {
   require stretch.first < stretch.marker < items.size

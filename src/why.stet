@@ -41,12 +41,9 @@ fn repeat_needed(bench: Workbench) -> Passage {
   heading = "Is a repeat needed?"
   if bench.forcing_group.is_empty() { return Passage { heading, text: not_needed } }
 
-  sounds = forcing.find_sounds(members_of(bench.classes), bench.forcing_group)
-  classes = bench.forcing_group.map(at => {
-    class = bench.classes[at]
-    "{class.label()} → {spaced(class.members.filter(sound => sounds.has(sound)))}"
-  })
-
+  group = bench.forcing_group.map(at => bench.classes[at])
+  cut = forcing.cut_down(members_of(group))
+  classes = List.filled_by(group.size, at => "{group[at].label()} → {spaced(cut[at])}")
   Passage { heading, text: needed, classes }
 }
 

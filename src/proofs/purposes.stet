@@ -24,7 +24,7 @@ proof fn outlives_removal(items: [Item], class: Set<Symbol>, stretch: Stretch, a
 
   claim has_name(items.without(at), class)
 
-  first = if stretch.first == at { next_sound(items, at + 1) } else { stretch.first }
+  first = if stretch.first == at { stretches.next_sound(items, at + 1) } else { stretch.first }
   prove first != at and stretch.first <= first < stretch.marker and items[first] is :sound(_)
   prove every other in stretch.first..first { other == at or items[other] is :marker(_) }
   rest = items.without(at)
@@ -44,16 +44,6 @@ proof fn outlives_removal(items: [Item], class: Set<Symbol>, stretch: Stretch, a
   }
 
   prove holds_exactly(rest, left, class)
-}
-
-spec fn next_sound(items: [Item], from: Int) -> Int {
-  require 0 <= from <= items.size
-  decreases items.size - from
-
-  claim from <= result <= items.size and (result == items.size or items[result] is :sound(_))
-  claim every at in from..result { items[at] is :marker(_) }
-
-  if from == items.size or items[from] is :sound(_) { from } else { next_sound(items, from + 1) }
 }
 
 spec fn after_removal(position: Size, at: Size) -> Size {
