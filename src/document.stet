@@ -46,6 +46,12 @@ fn saved_form(bench: Workbench) -> Saved {
     is_saved_class(bench.items, class, bench.verdicts[at], result.classes[at])
   }
 
+  claim result.forcing_classes.size == bench.forcing_group.size
+    and every index, at in bench.forcing_group { result.forcing_classes[index] == at + 1 }
+  claim any listed: List<Purpose> {
+    purposes.are_purposes(bench, listed) and are_saved_spare(listed, result.spare)
+  }
+
   rows = arrangement.rows_of(bench.items)
   classes = List.filled_by(bench.classes.size, at => {
     saved_class(bench.items, bench.classes[at], bench.verdicts[at])
@@ -60,7 +66,15 @@ fn saved_form(bench: Workbench) -> Saved {
   }
 }
 
+spec fn are_saved_spare(listed: [Purpose], saved: [SavedPlace]) -> Bool {
+  spare = listed.filter(one => one.needed_by.size == 0)
+  saved.size == spare.size
+    and every at, one in spare { saved[at].row == one.row and saved[at].place == one.place }
+}
+
 fn saved_spare(listed: [Purpose]) -> List<SavedPlace> {
+  claim are_saved_spare(listed, result)
+
   listed.filter(one => one.is_spare()).map(one => SavedPlace { row: one.row, place: one.place })
 }
 

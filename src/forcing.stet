@@ -44,6 +44,8 @@ pub spec fn is_earlier(other: [Size], group: [Size]) -> Bool {
 // **A true clash.** There's a group just when a repeat is needed. It forces one, it doesn't once
 // any of its classes is left out, and no earlier group does.
 pub spec fn is_forcing_group(classes: [Set<Symbol>], group: [Size]) -> Bool {
+  opaque
+
   if group.size == 0 { return not needs_repeat(classes) }
 
   needs_repeat(classes)

@@ -23,11 +23,13 @@ pub type Workbench {
   // The positions of the classes that force a repeat. It's empty if none is needed.
   pub readonly forcing_group: List<Size>,
 }
-  // **Never stale.** The verdicts and the count are those of these very items.
+  // **Never stale.** The verdicts, the count and the group are those of these very items and
+  // classes.
   claim @verdicts.size == @classes.size and every at in 0..@classes.size {
     naming.is_verdict_on(@items, @classes[at].members, @verdicts[at])
   }
   claim @repeats == arrangement.repeats_in(@items)
+  claim forcing.is_forcing_group(@classes.map(class => class.members), @forcing_group)
 
 pub fn Workbench.new(take items: List<Item>, take classes: List<Class>) -> Workbench {
   claim result.items == old items and identical(result.classes, old classes)
@@ -48,6 +50,8 @@ fn judged(
   take classes: List<Class>,
   take forcing_group: List<Size>,
 ) -> Workbench {
+  proved require forcing.is_forcing_group(classes.map(class => class.members), forcing_group)
+
   claim result.items == old items and identical(result.classes, old classes)
 
   verdicts = classes.map(class => naming.judge(items, class.members))
