@@ -32,6 +32,18 @@ pub spec fn needs_repeat(classes: [Set<Symbol>]) -> Bool {
   }
 }
 
+// A group that forces a repeat needs one when its classes are taken by themselves.
+pub proof fn group_needs_repeat(classes: [Set<Symbol>], group: [Size], members: [Set<Symbol>]) {
+  require forces_repeat(classes, group), members.size == group.size
+  require every index, at in group { at < classes.size and identical(members[index], classes[at]) }
+
+  claim needs_repeat(members)
+
+  prove every items: List<Item> {
+    if every class in members { is_served(items, class) } { names_group(items, classes, group) }
+  }
+}
+
 // Read from their last classes back, the first difference is a class that only `group` has.
 pub spec fn is_earlier(other: [Size], group: [Size]) -> Bool {
   any at in group {

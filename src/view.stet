@@ -48,6 +48,9 @@ pub fn show(edit app: App) {
 }
 
 fn why_page(edit app: App) {
+  // **Only for reading.** None of the page's own keys changes the work.
+  claim identical(app.editor.bench, old app.editor.bench)
+
   edit page = app.why else return
   match page.show() {
     :open => return

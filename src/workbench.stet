@@ -2,7 +2,7 @@
 import ./arrangement { Item }
 import ./forcing
 import ./naming { Members, Verdict }
-import ./symbol { Symbol }
+import ./symbol
 
 pub data Class { title: Text, members: Members }
 
@@ -10,8 +10,6 @@ pub data Class { title: Text, members: Members }
 pub fn Class.label(self) -> Text {
   if @title.is_empty() { symbol.spaced(@members) } else { @title }
 }
-
-pub fn members_of(classes: [Class]) -> List<Set<Symbol>> { classes.map(class => class.members) }
 
 // A workbench never changes. An edit makes a new one, so the verdicts are worked out once for each
 // edit, and not for each frame.
@@ -34,7 +32,7 @@ pub type Workbench {
 pub fn Workbench.new(take items: List<Item>, take classes: List<Class>) -> Workbench {
   claim result.items == old items and identical(result.classes, old classes)
 
-  forcing_group = forcing.find_group(members_of(classes))
+  forcing_group = forcing.find_group(classes.map(class => class.members))
   judged(items, classes, forcing_group)
 }
 
