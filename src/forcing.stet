@@ -38,10 +38,6 @@ pub proof fn group_needs_repeat(classes: [Set<Symbol>], group: [Size], members: 
   require every index, at in group { at < classes.size and identical(members[index], classes[at]) }
 
   claim needs_repeat(members)
-
-  prove every items: List<Item> {
-    if every class in members { is_served(items, class) } { names_group(items, classes, group) }
-  }
 }
 
 // Read from their last classes back, the first difference is a class that only `group` has.
@@ -70,12 +66,12 @@ pub spec fn is_forcing_group(classes: [Set<Symbol>], group: [Size]) -> Bool {
     }
 }
 
+// Returns the earliest group that forces a repeat. It's empty if no repeat is needed.
 pub fn find_group(classes: [Set<Symbol>]) -> List<Size> {
   claim is_forcing_group(classes, result)
 
   numbered = Numbered(classes)
   all = first_positions(classes.size)
-  proof whole_group(classes, all)
   if not numbered.forces(proof_only(classes), all) { return [] }
 
   // From the last class back, each is left out if the rest still force a repeat. Most can be, so
@@ -83,12 +79,11 @@ pub fn find_group(classes: [Set<Symbol>]) -> List<Size> {
   var group = List<Size>(), undecided = classes.size, step: Size = 1
   spec var forcing = all
   while undecided > 0 {
-    invariant step >= 1 and undecided <= classes.size
-    invariant group.strictly_sorted((one, other) => one < other)
     invariant every at in group {
       undecided <= at < classes.size and is_kept_for_cause(classes, group, at)
     }
 
+    // The undecided classes and those that were kept still force a repeat.
     invariant forces_repeat(classes, forcing)
     invariant every at: Size { forcing.has(at) == (at < undecided or group.has(at)) }
 
@@ -103,9 +98,7 @@ pub fn find_group(classes: [Set<Symbol>]) -> List<Size> {
       step /= 2
     } else {
       undecided -= 1
-      spec before = group
       group.insert(0, undecided)
-      proof one_more_is_kept(classes, before, tried, undecided, group)
     }
   }
 
@@ -192,9 +185,7 @@ fn all_sounds(classes: [Set<Symbol>]) -> Set<Symbol> {
 fn first_positions(count: Size) -> List<Size> {
   claim every at: Size { result.has(at) == (at < count) }
 
-  positions = List.filled_by(count, at => Size(at))
-  prove every at in 0..count { positions[at] == at }
-  positions
+  List.filled_by(count, at => at)
 }
 
 // The classes, with each sound replaced by its position in `sounds`.

@@ -51,7 +51,7 @@ pub fn can_order(count: Size, classes: [Set<Size>], group: [Size]) -> Bool {
 
   var pending = copy group
   while pending.max_by(at => classes[at].size) is some(largest) {
-    invariant is_problem(count, classes, pending)
+    // What's pending is a smaller problem with the same answer.
     invariant has_order(count, classes, pending) == has_order(count, classes, group)
 
     if not place_from(count, classes, largest, edit pending) { return false }
@@ -74,19 +74,17 @@ fn place_from(count: Size, classes: [Set<Size>], largest: Size, edit pending: Li
   var levels: Levels =
     List.filled_by(count, sound => if classes[largest].has(sound) { 1 } else { 0 })
   pending.retain(at => classes[at] != classes[largest])
-  prove every ranks: List<Size> {
-    if is_order(count, classes, group, ranks) { agrees(ranks, true, levels) }
-  }
 
   while pending.find_where(at => crosses(levels, classes[at])) is some(next) {
     invariant levels.size == count and is_placed(levels, classes[largest])
     invariant every at in pending { group.has(at) and classes[at] != classes[largest] }
     invariant every at in group { pending.has(at) or is_settled(levels, classes[at]) }
+
+    // So a class that doesn't fit these levels doesn't fit any order.
     invariant is_forced(count, classes, group, levels)
 
     at = pending.remove(next)
     class = classes[at]
-    prove group.has(at) and is_within(classes[largest], count)
     proof leaves_one_out(levels, class, classes[largest])
     wider = extended(levels, class)
     proof extending_is_forced(count, classes, group, at, levels, wider)
@@ -168,7 +166,6 @@ fn extended(levels: [Size], class: Set<Size>) -> Levels {
 
   low = span(levels, class).0
   goes_first = any sound, level in levels { level > low and not class.has(sound) }
-  prove goes_first == has_other_above(levels, class)
   new_level = if goes_first { 1 } else { (levels.max() else 0) + 2 }
   List.filled_by(levels.size, sound => {
     if levels[sound] > 0 { levels[sound] + 1 } else if class.has(sound) { new_level } else { 0 }

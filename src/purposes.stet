@@ -122,7 +122,6 @@ fn find_needing(items: [Item], exact: [List<Stretch>], at: Size) -> List<Size> {
   (start, end) = span_without_copies(items, at)
   var needing = List<Size>()
   for class, candidates in exact {
-    invariant needing.strictly_sorted((one, other) => one < other)
     invariant every done: Size {
       needing.has(done) == (done < class and all_rely_on(items, exact[done], at))
     }
@@ -132,7 +131,6 @@ fn find_needing(items: [Item], exact: [List<Stretch>], at: Size) -> List<Size> {
       :sound(_) => start <= stretch.first <= at and at < stretch.marker <= end
     })
 
-    prove (all_rely_on_it and candidates.size > 0) == all_rely_on(items, candidates, at)
     if all_rely_on_it and not candidates.is_empty() { needing.push(class) }
   }
 

@@ -119,8 +119,6 @@ fn verdict(bench: Workbench) -> Passage {
     (bench.verdicts[at] is :named(_)) == has_name(bench.items, class.members)
   }
 
-  prove (unnamed == 0) == names_all(bench.items, bench)
-  prove needs_repeat(members_in(bench)) == (bench.forcing_group.size > 0)
   text: Text = if unnamed > 0 {
     "{unnamed.with_noun("class has", "classes have")} no name."
   } else {

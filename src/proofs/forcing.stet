@@ -46,11 +46,7 @@ proof fn numbers_decide(classes: [Set<Symbol>], numbered: Numbered, group: [Size
   } by {
     no_repeats(items)
     ranks = ranks_in(items, sounds)
-    prove every at in group { is_unbroken(ranks, numbers[at]) } by {
-      named_is_unbroken(items, classes[at], sounds, numbers[at])
-    }
-
-    prove is_order(sounds.size, numbers, group, ranks)
+    prove every at in group { is_unbroken(ranks, numbers[at]) }
   }
 
   prove every ranks: List<Size> {
@@ -59,13 +55,9 @@ proof fn numbers_decide(classes: [Set<Symbol>], numbered: Numbered, group: [Size
     line = line_of(ranks)
     items = rows_for(sounds, line)
     rows_have_each_once(sounds, line)
-    no_repeats(items)
     prove every at in group { is_served(items, classes[at]) } by {
       unbroken_is_named(classes[at], sounds, numbers[at], ranks, line)
     }
-
-    prove names_group(items, classes, group)
-    rows_refute(items, classes, group)
   }
 }
 
@@ -88,37 +80,6 @@ spec fn ranks_in(items: [Item], sounds: [Symbol]) -> List<Size> {
   }
 
   sounds.map(sound => Size(items.find_where(item => item == :sound(sound)) else items.size))
-}
-
-proof fn named_is_unbroken(
-  items: [Item],
-  class: Set<Symbol>,
-  sounds: [Symbol],
-  numbers: Set<Size>,
-) {
-  require items.size <= 1 << 48,
-    has_each_once(items),
-    is_served(items, class),
-    are_numbers_of(class, sounds, numbers)
-
-  claim is_unbroken(ranks_in(items, sounds), numbers)
-
-  ranks = ranks_in(items, sounds)
-  prove every stretch: Stretch {
-    if holds_exactly(items, stretch, class) { is_unbroken(ranks, numbers) }
-  } by {
-    prove every number in 0..sounds.size {
-      numbers.has(number) == (stretch.first <= ranks[number] < stretch.marker)
-    } by {
-      prove holds(items, stretch, sounds[number]) == class.has(sounds[number])
-      prove every at in 0..items.size {
-        (items[at] == :sound(sounds[number])) == (at == ranks[number])
-      }
-
-      prove holds(items, stretch, sounds[number])
-        == (stretch.first <= ranks[number] < stretch.marker)
-    }
-  }
 }
 
 spec fn is_line(count: Int, line: [Int]) -> Bool {
@@ -200,7 +161,6 @@ proof fn unbroken_is_named(
   prove class.has(class.keys()[0])
   first = spelled.find_where(sound => class.has(sound)) else 0
   last = spelled.find_last_where(sound => class.has(sound)) else 0
-  prove first <= last < line.size and class.has(spelled[first]) and class.has(spelled[last])
   prove every at in 0..line.size { class.has(spelled[at]) == (first <= at <= last) } by {
     prove numbers.has(line[first]) and numbers.has(line[last])
     prove if first <= at <= last {
@@ -214,10 +174,6 @@ proof fn unbroken_is_named(
     items[2 * at] == :sound(spelled[at]) and holds(items, stretch, spelled[at])
   }
 
-  prove every at in stretch.first..stretch.marker {
-    if items[at] is :sound(sound) { sound == spelled[at / 2] and class.has(sound) }
-  }
-
   prove holds_exactly(items, stretch, class)
 }
 
@@ -225,20 +181,6 @@ proof fn whole_group(classes: [Set<Symbol>], all: [Size]) {
   require every at: Size { all.has(at) == (at < classes.size) }, classes.size <= 1 << 48
 
   claim needs_repeat(classes) == forces_repeat(classes, all)
-
-  prove every items: List<Item> {
-    names_group(items, classes, all) == every class in classes { is_served(items, class) }
-  }
-}
-
-proof fn more_still_force(classes: [Set<Symbol>], fewer: [Size], more: [Size]) {
-  require every at in fewer { more.has(at) }
-
-  claim if forces_repeat(classes, fewer) { forces_repeat(classes, more) }
-
-  prove every items: List<Item> {
-    if names_group(items, classes, more) { names_group(items, classes, fewer) }
-  }
 }
 
 // Without this class, the group's later ones force no repeat, even with all the earlier classes.
@@ -250,24 +192,6 @@ spec fn is_kept_for_cause(classes: [Set<Symbol>], group: [Size], at: Size) -> Bo
   }
 }
 
-proof fn one_more_is_kept(
-  classes: [Set<Symbol>],
-  before: [Size],
-  tried: [Size],
-  added: Size,
-  group: [Size],
-) {
-  require classes.size <= 1 << 48, group == [added] + before, not forces_repeat(classes, tried)
-  require every at: Size { tried.has(at) == (at < added or before.has(at)) }
-  require every at in before { added < at and is_kept_for_cause(classes, before, at) }
-
-  claim every at in group { is_kept_for_cause(classes, group, at) }
-
-  prove every at: Size { group.has(at) == (at == added or before.has(at)) }
-  prove is_kept_for_cause(classes, group, added)
-  prove every at in before { is_kept_for_cause(classes, group, at) }
-}
-
 proof fn search_is_done(classes: [Set<Symbol>], group: [Size], forcing: [Size]) {
   require classes.size <= 1 << 48, needs_repeat(classes), forces_repeat(classes, forcing)
   require every at: Size { forcing.has(at) == group.has(at) }
@@ -276,32 +200,7 @@ proof fn search_is_done(classes: [Set<Symbol>], group: [Size], forcing: [Size]) 
 
   claim is_forcing_group(classes, group)
 
-  more_still_force(classes, forcing, group)
   if group.size == 0 { rows_refute([], classes, group) }
-  prove every index in 0..group.size { not forces_repeat(classes, group.without(index)) } by {
-    no_group_without(classes, group, group[index], group.without(index))
-  }
-
-  prove every other: List<Size> {
-    if is_earlier(other, group) { not forces_repeat(classes, other) }
-  } by {
-    prove every at in group {
-      if not other.has(at) and every later: Size {
-        if later > at { other.has(later) == group.has(later) }
-      } {
-        not forces_repeat(classes, other)
-      }
-    } by {
-      no_group_without(classes, group, at, other)
-    }
-  }
-}
-
-proof fn no_group_without(classes: [Set<Symbol>], group: [Size], at: Size, other: [Size]) {
-  require classes.size <= 1 << 48, is_kept_for_cause(classes, group, at)
-  require every one in other { one < at or (one > at and group.has(one)) }
-
-  claim not forces_repeat(classes, other)
 }
 
 spec fn holds_but(items: [Item], stretch: Stretch, class: Set<Symbol>, left_out: Symbol) -> Bool {
@@ -325,18 +224,6 @@ spec fn can_do_without(classes: [Set<Symbol>], left_out: Symbol) -> Bool {
   any items: List<Item> { serves_all_but(items, classes, left_out) }
 }
 
-proof fn served_alike(items: [Item], class: Set<Symbol>, left_out: Symbol, fewer: Set<Symbol>) {
-  require every sound: Symbol { fewer.has(sound) == (class.has(sound) and sound != left_out) }
-
-  claim is_served(items, fewer) == is_served_but(items, class, left_out)
-
-  prove every stretch: Stretch {
-    holds_exactly(items, stretch, fewer) == holds_but(items, stretch, class, left_out)
-  }
-
-  prove fewer.is_empty() or fewer.has(fewer.keys()[0])
-}
-
 proof fn leaving_out(classes: [Set<Symbol>], left_out: Symbol, fewer: [Set<Symbol>]) {
   require is_without(classes, left_out, fewer)
 
@@ -346,11 +233,8 @@ proof fn leaving_out(classes: [Set<Symbol>], left_out: Symbol, fewer: [Set<Symbo
     serves_all_but(items, classes, left_out)
       == (repeats_in(items) <= 0 and every class in fewer { is_served(items, class) })
   } by {
-    no_repeats(items)
     prove every at in 0..classes.size {
       is_served(items, fewer[at]) == is_served_but(items, classes[at], left_out)
-    } by {
-      served_alike(items, classes[at], left_out, fewer[at])
     }
   }
 }
@@ -380,17 +264,10 @@ proof fn silencing_serves(
   prove every stretch: Stretch {
     if holds_but(items, stretch, class, left_out) { is_served_but(rest, fewer, left_out) }
   } by {
-    prove every sound: Symbol {
-      holds(rest, stretch, sound) == (fewer.has(sound) and sound != left_out)
-    }
-
     first = stretches.next_sound(rest, stretch.first)
     if first < stretch.marker {
       shorter = Stretch { first, marker: stretch.marker }
-      prove every sound: Symbol { holds(rest, shorter, sound) == holds(rest, stretch, sound) }
       prove holds_but(rest, shorter, fewer, left_out)
-    } else {
-      prove every sound: Symbol { not holds(rest, stretch, sound) }
     }
   }
 }
@@ -410,10 +287,6 @@ proof fn fewer_sounds(
 
   claim every sound: Symbol {
     if can_do_without(cut, sound) { can_do_without(fewer, sound) }
-  }
-
-  prove every sound: Symbol {
-    has_sound(fewer, sound) == (has_sound(cut, sound) and sound != dropped)
   }
 
   prove every sound: Symbol, items: List<Item> {

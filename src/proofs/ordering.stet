@@ -200,9 +200,9 @@ proof fn extension_agrees(
     }
   }
 
-  if not any new in 0..levels.size { levels[new] == 0 and class.has(new) } {
-    prove agrees(ranks, is_forward, wider)
-  } else if has_other_above(levels, class) {
+  has_new = any new in 0..levels.size { levels[new] == 0 and class.has(new) }
+  if not has_new { return }
+  if has_other_above(levels, class) {
     prove is_after != is_forward
     prove agrees(ranks, is_forward, wider)
   } else if is_after == is_forward {
@@ -251,23 +251,7 @@ proof fn splitting_is_forced(
     if is_order(count, classes, group, ranks) {
       agrees(ranks, true, finer) or agrees(ranks, false, finer)
     }
-  } by {
-    split_agrees(ranks, agrees(ranks, true, levels), levels, classes[at], finer)
   }
-}
-
-proof fn split_agrees(
-  ranks: [Size],
-  is_forward: Bool,
-  levels: [Size],
-  class: Set<Size>,
-  finer: [Size],
-) {
-  require agrees(ranks, is_forward, levels),
-    is_unbroken(ranks, class),
-    is_split(levels, class, finer)
-
-  claim agrees(ranks, is_forward, finer)
 }
 
 // Each class that's left lies within one level. So any order for those can be sorted by level, and
@@ -289,19 +273,11 @@ proof fn rest_is_apart(
   claim has_order(count, classes, group) == has_order(count, classes, rest)
 
   prove every ranks: List<Size> {
-    if is_order(count, classes, group, ranks) { is_order(count, classes, rest, ranks) }
-  }
-
-  prove every ranks: List<Size> {
     if is_order(count, classes, rest, ranks) { has_order(count, classes, group) }
   } by {
     merged = by_level_then_rank(levels, ranks)
     merge_keeps_order(levels, ranks, merged)
-    prove every at in group { is_unbroken(merged, classes[at]) } by {
-      merge_keeps_class(levels, ranks, merged, classes[at])
-    }
-
-    prove is_order(count, classes, group, merged)
+    prove every at in group { is_unbroken(merged, classes[at]) }
   }
 }
 
@@ -331,13 +307,6 @@ spec fn by_level_then_rank(levels: [Size], ranks: [Size]) -> List<Size> {
   range_list(0, levels.size).map(sound => count_ahead(levels, ranks, sound, levels.size))
 }
 
-proof fn fewer_are_ahead(levels: [Size], ranks: [Size], one: Size, other: Size, end: Size) {
-  require is_ahead(levels, ranks, one, other)
-
-  claim count_ahead(levels, ranks, one, end) + (if one < end { 1 } else { 0 })
-    <= count_ahead(levels, ranks, other, end)
-}
-
 spec fn is_merge(levels: [Size], ranks: [Size], merged: [Size]) -> Bool {
   merged.size == levels.size and ranks.size == levels.size and every one in 0..levels.size {
     every other in 0..levels.size {
@@ -352,19 +321,4 @@ proof fn merge_keeps_order(levels: [Size], ranks: [Size], merged: [Size]) {
     merged == by_level_then_rank(levels, ranks)
 
   claim is_merge(levels, ranks, merged)
-
-  prove every one in 0..levels.size {
-    every other in 0..levels.size {
-      if is_ahead(levels, ranks, one, other) { merged[one] < merged[other] }
-    }
-  } by {
-    fewer_are_ahead(levels, ranks, one, other, levels.size)
-  }
-}
-
-proof fn merge_keeps_class(levels: [Size], ranks: [Size], merged: [Size], class: Set<Size>) {
-  require is_merge(levels, ranks, merged)
-  require is_unbroken(levels, class) or (is_level(levels, class) and is_unbroken(ranks, class))
-
-  claim is_unbroken(merged, class)
 }

@@ -8,11 +8,9 @@ proof fn lost_if_all_rely(items: [Item], class: Set<Symbol>, exact: [Stretch], a
   claim loses_name(items, class, at) == all_rely_on(items, exact, at)
 
   if exact.size == 0 { return }
-  prove holds_exactly(items, exact[0], class)
   if exact.first_where(stretch => not relies_on(items, stretch, at)) is some(kept) {
     outlives_removal(items, class, kept, at)
   } else {
-    prove if items[at] is :sound(sound) { holds(items, exact[0], sound) and class.has(sound) }
     prove every left: Stretch { not holds_exactly(items.without(at), left, class) } by {
       if holds_exactly(items.without(at), left, class) { was_there_before(items, class, left, at) }
     }
@@ -68,14 +66,4 @@ proof fn was_there_before(items: [Item], class: Set<Symbol>, left: Stretch, at: 
   prove every sound: Symbol {
     if holds(rest, left, sound) { holds(items, stretch, sound) }
   }
-
-  prove every other in stretch.first..stretch.marker {
-    if other != at and items[other] is :sound(sound) {
-      rest[after_removal(other, at)] == items[other] and holds(rest, left, sound)
-    }
-  }
-
-  prove holds_exactly(items, stretch, class)
-  prove if items[at] is :sound(sound) { holds(rest, left, sound) }
-  prove not relies_on(items, stretch, at)
 }
