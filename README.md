@@ -27,13 +27,21 @@ It's laid out for a terminal of at least 80 by 24. `?` lists all of the keys.
 | `r` | Repeat a sound or marker, and pick up the copy |
 | `m`, `x` | Close a row with a marker, or remove what's at the cursor |
 | `n`, `p` | Show the next or the previous class |
+| `y` | Open or close the page Why |
 | `u`, `U`, `q` | Undo, redo and quit |
 
 Sounds can be in any script that your terminal draws, with spaces between them. On a plain keyboard,
 type `.r` for ṛ (and so ḷ, ṭ, ḍ, ṇ, ṣ, ṃ and ḥ), `"n` for ṅ, `"s` for ś, `~n` for ñ and `=a` for ā.
 
-The file is saved as you work. It's JSON, with the rows, the count of repeats, and each class with its
-abbreviations and their readings. To set an exercise, enter its classes and hand out copies of the file.
+The page Why shows how many sounds the order saves, whether the classes force a repeat and which of
+them do, a verdict on your repeats, and which classes need each marker and each copy of a repeated
+sound. ↑ and ↓ scroll it and choose an item, and Enter goes to that item in the rows. The program
+doesn't search for the fewest repeats. It knows only whether one is needed, so with two or more it may
+say just that fewer may be possible.
+
+The file is saved as you work. It's JSON, with the rows, the count of repeats, the classes that force
+one, the spare items, and each class with its abbreviations and their readings. To set an exercise,
+enter its classes and hand out copies of the file.
 
 ## What's proved
 
@@ -63,9 +71,24 @@ lands, Esc and undo are only tested.*
 *These proofs stop at the text of each line. Putting each class and line in its place, what the
 terminal library draws, and scrolling to all of it are only tested.*
 
+**The page Why.** For any rows, and at least one class:
+- It says that a repeat is needed exactly when no rows without one name every class.
+- The group that it shows forces a repeat, doesn't once any one class is left out, and is the earliest
+  that does. Cut down to the sounds shown it still forces one, and without any one of them it doesn't.
+- The verdict says that classes have no name just when some have none, and otherwise goes as NOTES.md
+  says. If it's "No order has fewer repeats", then no rows that name every class have fewer.
+- It lists every marker and every copy of a repeated sound, once and in order. Removing one takes the
+  name from exactly the classes shown for it, and it's called spare just when there are none.
+- None of the page's own keys changes the rows or the classes.
+
+*These proofs stop at the text of each passage. The numbers in the saving, the count of classes with no
+name, how an item's spelling, row and place are written, wrapping and scrolling, where Enter goes, and
+that opening the page changes nothing but to put down what's carried, are only tested.*
+
 **The file.**
 - What's saved has every row, with each sound and marker once and in order, every class, and the
-  count of repeats. Its names, readings, row numbers, `is_exact` and intruders are the ones above.
+  count of repeats. Its names, readings, row numbers, `is_exact`, intruders and group are the ones
+  above, and it has the right row and place for just the spare items.
 - A save updates the file, or else fails, whenever the work differs from what was last saved, and it
   encodes no other work. After a failure, the next save doesn't take anything as saved.
 
@@ -83,6 +106,8 @@ Stet's model of Sets, which leaves out their hash tables.
 - The cursor brings every item into sight, and the right stretch is underlined. Every character that
   can spell a sound is drawn.
 - How sounds are typed and names are spelled. Pāṇini's rows give his classes their 41 traditional names.
+- The group and the list of items are also compared with a model that tries every order and every
+  removal. With 100 sounds and 200 classes, the built program opens the page Why within a second.
 - Work reads back as it was saved, with any spellings.
 - When saves happen, and that they don't overwrite someone else's changes. The tests include power
   cuts, a full disk, two copies of the program on one file, and a file that's removed or replaced.
