@@ -1,9 +1,9 @@
 # Notes
 
 ## Open questions about the spec
-- **With no classes, what does the file list as spare?** The page Why then says only that there are
-  no classes yet. The file lists every marker and every copy of a repeated sound, since no class
-  needs them. It could list none.
+- **What should `h` do if the `.txt` file is itself saved work?** Work kept in `mine.txt` has its own
+  file as its handout's name. Rule 7 wins, so no handout is written, and the screen says why. It could
+  be written under another name.
 
 ## Rules that must always hold
 1. A class gets a name only when the stretch holds exactly its sounds, and it gets every such name.
@@ -18,6 +18,9 @@
 9. Removing any one item that the page lists takes the name from exactly the classes shown for it,
    so from none if it's spare.
 10. Reading the page never changes my work.
+11. The handout's counts, rows, names and readings are those of the rows at the moment when I press `h`.
+12. The same work always gives the same handout, whatever the screen's size, the cursor or the
+    selected class.
 
 ## Other rules that a user would notice
 - A name counts even if only one of its readings is the class, as Pāṇini's *haL* and *aṆ* do. The
@@ -53,7 +56,8 @@
 - An edit is saved within a quarter of a second, before Ctrl-Z, and on the way out. Just looking
   doesn't touch the file.
 - The file has `forcing_classes`, the places in the list of the group below, and `spare`, each spare
-  item's `row` and `place`. All count from 1, and both lists may be empty.
+  item's `row` and `place`. All count from 1, and both lists may be empty. With no classes, every
+  marker and every copy of a repeated sound is spare.
 - The abbreviations, intruders, count, `forcing_classes` and `spare` in a file may be missing. They're
   ignored when it's opened, and worked out again. A damaged file, or one with an unknown field, is
   refused and left alone. So is `--lesson` with a file that exists.
@@ -79,3 +83,18 @@
     the page says to remove them one at a time. Enter on an item closes the page with the cursor on
     it, in the rows.
 - With 100 sounds and 200 classes, the page opens within a second, and doesn't slow a carry.
+- `h`, from any pane, writes a handout beside the work's file, under that name with its ending, if any,
+  changed to `.txt`. In a form it's a letter, and in the help and the page Why it does nothing.
+  - It replaces an earlier handout without asking, and follows a link of that name. It never replaces
+    the work's own file, or any other that opens as work.
+  - Until the next key, the screen says that it was written, with its name, or why it wasn't. A
+    failure isn't tried again, and doesn't affect the exit code.
+  - It's no step to undo. What's being carried is written where it is, and the carry goes on.
+- The handout has three parts, with one blank line between them. An empty part is left out. No line is
+  wrapped, and each ends with a line break.
+  - **The counts** are as at the top of the screen, with commas between them.
+  - **Each row** has its number, a full stop, and its items, spelled as in the rows' pane.
+  - **Each class**, in the list's order, has its title, or else its sounds. Under it is a line for each
+    reading of each name, in the saved file's order, as in `haL = h y`, with `(not this class)` if
+    those aren't exactly its sounds. A class with no name has `no name for` and its sounds. A line
+    break or another control character in a title is written as a space.
