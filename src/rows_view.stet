@@ -103,7 +103,7 @@ fn runs_of(line: Line, cells: [Run], margin: Size) -> List<Run> {
 }
 
 // A marker is in brackets, and a sound that's listed more than once has a star.
-spec fn is_drawn_as(items: [Item], item: Item, text: Str) -> Bool {
+pub spec fn is_drawn_as(items: [Item], item: Item, text: Str) -> Bool {
   match item {
     :marker(marker) => text == "[{marker}]"
     :sound(sound) => {
@@ -121,6 +121,29 @@ pub fn undisguised(sound: Symbol) -> Text {
   if sound.starts_with("[") or sound.ends_with("*") { "“{sound}”" } else { sound }
 }
 
+// Returns how each item is spelled, whatever the cursor and the selected class.
+pub fn spellings_of(items: [Item]) -> List<Text> {
+  claim result.size == items.size
+    and every at, item in items { is_drawn_as(items, item, result[at]) }
+
+  var copies = Map<Item, Int>()
+  for at, item in items {
+    invariant every counted: Item {
+      (copies.get(counted) else 0) == items[..at].count_of(counted)
+    }
+
+    copies.increment(item)
+  }
+
+  items.map(item => match item {
+    :marker(marker) => "[{marker}]"
+    :sound(sound) => {
+      shown = undisguised(sound)
+      if copies.get(item) == 1 { shown } else { "{shown}*" }
+    }
+  })
+}
+
 // Returns how each item looks.
 fn cells_of(editor: Editor) -> List<Run> {
   claim result.size == editor.bench.items.size and every at, item in editor.bench.items {
@@ -136,25 +159,9 @@ fn cells_of(editor: Editor) -> List<Run> {
   }
 
   items = editor.bench.items
-  var copies = Map<Item, Int>()
-  for at, item in items {
-    invariant every counted: Item {
-      (copies.get(counted) else 0) == items[..at].count_of(counted)
-    }
-
-    copies.increment(item)
-  }
-
+  spellings = spellings_of(items)
   (members, stretch) = selection(editor)
   List.filled_by(items.size, at => {
-    text: Text = match items[at] {
-      :marker(marker) => "[{marker}]"
-      :sound(sound) => {
-        shown = undisguised(sound)
-        if copies.get(items[at]) == 1 { shown } else { "{shown}*" }
-      }
-    }
-
     is_inside = stretch is some(shown) and shown.first <= at <= shown.marker
     style = match items[at] {
       _ if at == editor.cursor and editor.is_carrying() => Style { color: :cyan, bold: true }
@@ -163,7 +170,10 @@ fn cells_of(editor: Editor) -> List<Run> {
       :sound(_) => if is_inside { styles.intruder } else { styles.plain }
     }
 
-    Run { text, style: Style { ..style, underline: is_inside, reverse: at == editor.cursor } }
+    Run {
+      text: spellings[at],
+      style: Style { ..style, underline: is_inside, reverse: at == editor.cursor },
+    }
   })
 }
 

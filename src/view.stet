@@ -66,12 +66,13 @@ fn why_page(edit app: App) {
 
 fn header(bench: Workbench) {
   named = bench.named_count()
+  counts = bench.counts()
   ui.row(gap: 3, padding: (1, 0), () => {
     ui.label("Sounds in a Row", style: styles.heading, width: :fill)
     style = if named > 0 and named == bench.classes.size { styles.member } else { styles.plain }
-    ui.label("{named} of {bench.classes.size} named", style: style)
-    ui.label(bench.repeats.with_noun("repeat", "repeats"))
-    ui.label(bench.marker_count().with_noun("marker", "markers"))
+    ui.label(counts.named, style: style)
+    ui.label(counts.repeats)
+    ui.label(counts.markers)
   })
 }
 

@@ -72,3 +72,14 @@ pub fn Workbench.is_same_work(self, other: Workbench) -> Bool {
 pub fn Workbench.named_count(self) -> Size { @verdicts.count(verdict => verdict is :named(_)) }
 
 pub fn Workbench.marker_count(self) -> Size { @items.count(item => item is :marker(_)) }
+
+// The counts in words, such as "2 of 3 named", "1 repeat" and "2 markers".
+pub data Counts { named: Text, repeats: Text, markers: Text }
+
+pub fn Workbench.counts(self) -> Counts {
+  Counts {
+    named: "{@named_count()} of {@classes.size} named",
+    repeats: @repeats.with_noun("repeat", "repeats"),
+    markers: @marker_count().with_noun("marker", "markers"),
+  }
+}
