@@ -1,6 +1,8 @@
-// Keeps a workbench in its file, without overwriting what someone else has put there.
+// Keeps a workbench in its file, without overwriting what someone else has put there, and writes
+// its handout.
 import io
 import ./document
+import ./handout
 import ./lessons { Lesson }
 import ./workbench { Workbench }
 
@@ -15,6 +17,7 @@ pub type Storage {
 
 pub data AlreadyBegun {}
 pub data ChangedElsewhere {}
+pub data KeptForWork {}
 
 // Reads the file, or creates it if it's missing. A lesson can only be begun in a new file.
 pub fn open(take path: Path, lesson: Lesson?) -> (Storage, Workbench) {
@@ -73,4 +76,21 @@ pub fn Storage.save(edit self, bench: Frozen<Workbench>, overwrites: Bool = fals
   })
 
   (@saved, @replaceable) = (bench, [contents])
+}
+
+// Writes the handout in place of whatever is at that path, unless that's where work is kept.
+pub fn Storage.write_handout(self, path: Path, bench: Workbench) {
+  // Only the names can tell that it's the work's own file while that's missing.
+  if path.display() == @path.display() or io.is_same_file(path, @path) { fail KeptForWork {} }
+
+  contents = handout.text_of(bench).into_bytes()
+  io.update(path, wait: 1s, found => {
+    if found is some(current) and is_work(current) { fail KeptForWork {} }
+    contents
+  })
+}
+
+fn is_work(contents: [u8]) -> Bool {
+  _ = document.decode(contents) catch document.Invalid(_) { return false }
+  true
 }

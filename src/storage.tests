@@ -1,3 +1,4 @@
+import file_details
 import system { FakeDisk }
 import tasks
 import ./helpers { items_from, written }
@@ -77,4 +78,70 @@ test "of several copies that save at once, just one succeeds, and the file has i
 
   expect outcomes == versions.map(rows => rows == saved_rows())
   expect outcomes.has(true)
+}
+
+const sheet: Path = "work.txt"
+
+test "a handout replaces an earlier one, and leaves the work's file alone" {
+  storage = open(file, none).0
+  io.save(sheet, each("", "a much longer handout\n".repeat(9), "\{}"))
+  storage.write_handout(sheet, work("a").value)
+  expect io.read_text(sheet) == "0 of 0 named, 0 repeats, 0 markers\n\n1. a\n"
+  expect saved_rows() == ""
+}
+
+test "a handout never takes the place of the work's own file, whatever has become of that" {
+  storage = open(sheet, none).0
+  match each("kept", "changed", "removed") {
+    "changed" => io.save(sheet, "theirs")
+    "removed" => io.remove(sheet)
+    else => {}
+  }
+
+  before = copy Fs.files
+  expect storage.write_handout(sheet, work("a").value) fails KeptForWork {}
+  expect Fs.files == before
+}
+
+test "nor does it through a link, in either direction" {
+  if each(true, false) {
+    file_details.make_symlink(file, sheet)
+  } else {
+    file_details.make_symlink(sheet, file)
+  }
+
+  storage = open(file, none).0
+  io.save(file, "theirs")
+  expect storage.write_handout(sheet, work("a").value) fails KeptForWork {}
+  expect io.read_text(file) == "theirs"
+}
+
+test "whatever fails, a handout doesn't replace other work" {
+  storage = open(file, none).0
+  other = document.encode(work("i").value)
+  io.save(sheet, other)
+  simulate(() => storage.write_handout(sheet, work("a").value) catch _ {})
+  expect io.read_text(sheet) == other
+}
+
+test "whatever fails, the handout is whole, and it's the new one if it's said to be written" {
+  storage = open(file, none).0
+  io.save(sheet, "earlier")
+  is_written = simulate(() => {
+    storage.write_handout(sheet, work("a").value) catch io.Error(_) { return false }
+    true
+  })
+
+  found = io.read_text(sheet)
+  expect found == handout.text_of(work("a").value) or (found == "earlier" and not is_written)
+}
+
+test "of several copies that write the handout at once, one's is left whole" {
+  storage = open(file, none).0
+  versions: List<Text> = ["a", "i u", "e o [K]"]
+  _ = simulate(only: [], () => tasks.map(versions, rows => {
+    storage.write_handout(sheet, work(rows).value)
+  }))
+
+  expect versions.map(rows => handout.text_of(work(rows).value)).has(io.read_text(sheet))
 }
