@@ -20,6 +20,7 @@ const all_keys: List<(Text, Text)> = [
   ("n  p", "show the next or the previous class"),
   ("Tab", "go to the classes, to their readings, and back to the rows"),
   ("y", "see why the order is economical, and what each marker is for"),
+  ("h", "write a handout to print, in a .txt file beside your work"),
   ("u  U", "undo and redo"),
   ("q", "quit. The work is saved as you go"),
 ]
@@ -28,14 +29,17 @@ const all_keys: List<(Text, Text)> = [
 pub fn page() -> Bool {
   var is_closed = false
   ui.dialog("help", "Help", width: :fixed(76), () => ui.column(gap: 1, padding: (1, 0), () => {
-    ui.text(rules)
-    ui.styled_text([
-      Run { text: "The selected class's " },
-      Run { text: "sounds", style: styles.member },
-      Run { text: " are bold. Its stretch is underlined, and any " },
-      Run { text: "other sound", style: styles.intruder },
-      Run { text: " in it intrudes." },
-    ])
+    ui.column(() => {
+      ui.text(rules)
+      ui.styled_text([
+        Run { text: "The selected class's " },
+        Run { text: "sounds", style: styles.member },
+        Run { text: " are bold. Its stretch is underlined, and any " },
+        Run { text: "other sound", style: styles.intruder },
+        Run { text: " in it intrudes." },
+      ])
+    })
+
     ui.column(() => {
       for (key, meaning) in all_keys { key_line([(key.pad_end(7), meaning)]) }
       key_line([("Esc", "close")])

@@ -7,6 +7,7 @@ import screen_io { ScreenIo }
 import system
 import terminal
 import extra/term_ui as ui
+import extra/tui { Style }
 import ./document
 import ./editor { Editor }
 import ./lessons { Lesson }
@@ -27,7 +28,16 @@ const time_to_stop = 5s
 const save_interval = 250ms
 
 type SaveStatus = saved | changed_elsewhere | failed(Text)
-type State { app: App, storage: Storage, status: SaveStatus = :saved }
+data Notice { text: Text, style: Style }
+
+type State {
+  app: App,
+  storage: Storage,
+  // It's none if the work's file has a name that can't be given another ending.
+  handout_path: Path?,
+  status: SaveStatus = :saved,
+  notice: Notice? = none,
+}
 
 fn State.save(edit self, overwrites: Bool = false) {
   @status = :saved
@@ -62,6 +72,33 @@ fn autosave(edit state: State) {
   }
 }
 
+fn State.write_handout(self) -> Notice {
+  path = @handout_path else return not_written("there's no name for it")
+  @storage.write_handout(path, @app.editor.bench.value) catch e {
+    return not_written(match e {
+      storage.KeptForWork(_) => "it would replace the saved work in {path.display()}"
+      io.Error(reason) => reason.unquoted()
+    })
+  }
+
+  Notice { text: "Handout written to {path.display()}", style: styles.named }
+}
+
+fn not_written(reason: Str) -> Notice {
+  Notice { text: "Handout not written: {reason}", style: styles.problem }
+}
+
+// What came of h is shown until the next key, whoever takes that.
+fn handout_key(edit state: State) {
+  ui.intercept_keys(_ => {
+    state.notice = none
+    false
+  })
+
+  if ui.is_pressed(:char('h')) { state.notice = state.write_handout() }
+  if state.notice is some(notice) { ui.text(notice.text, style: notice.style) }
+}
+
 // Takes over the terminal, runs the view until it ends, and then puts the terminal back.
 fn run_on_screen(edit state: State) -> ui.Ending {
   // No key uses Alt, so Esc and a quick second key are read as two.
@@ -70,6 +107,7 @@ fn run_on_screen(edit state: State) -> ui.Ending {
     ui.run(edit state, options, (edit draft, edit provider) => with ui.View = edit provider {
       view.show(edit draft.app)
       autosave(edit draft)
+      handout_key(edit draft)
     })
   })
 
@@ -91,7 +129,13 @@ fn main() -> u8 {
     return io.report(1, "sounds: {reason}")
   }
 
-  var state = State { app: App { editor: Editor(bench) }, storage: opened }
+  handout_path: Path? = if options.file.setting().with_extension("txt") is some(name) {
+    "{name}"
+  } else {
+    none
+  }
+
+  var state = State { app: App { editor: Editor(bench) }, storage: opened, handout_path }
   exit_code: u8 = match run_on_screen(edit state) {
     :quit => 0
     :interrupted => 130  // as a shell reports Ctrl-C

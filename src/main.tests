@@ -7,7 +7,8 @@ import server/scenarios {
   HostProcess, becomes_true, read_file, remove_file, run_command, set_disk_fault, start_command,
   wait, write_file,
 }
-import ./helpers { written }
+import ./handout
+import ./helpers { work_from, written }
 
 const begun = `{"rows":[{"sounds":"a i"}],"classes":[{"sounds":"a"}]}`
 
@@ -15,8 +16,8 @@ fn with_work(scene: fn()) {
   scenarios.run(main, autostart: false, files: [("work.json", begun)], scene)
 }
 
-fn screen(app: HostProcess) -> Text {
-  var pane = tui.Pane.new(80, 24, 0)
+fn screen(app: HostProcess, columns: Int = 80, rows: Int = 24) -> Text {
+  var pane = tui.Pane.new(columns, rows, 0)
   _ = pane.push(app.terminal_output().bytes)
   pane.frame(0).text()
 }
@@ -304,4 +305,151 @@ test "the terminal is put back after q, and after SIGTERM"
   }
 
   expect Terminal.mode is :normal and Stdout.out.contains("Sounds in a Row")
+}
+
+const vowels_work = """
+  \{"rows":[\{"sounds":"a i u","marker":"Ṇ"},\{"sounds":"ṛ ḷ","marker":"K"}],
+  "classes":[\{"title":"simple vowels","sounds":"a i u ṛ ḷ"},\{"sounds":"u i"},\{"sounds":"a u"}]}
+  """
+
+fn handout_of(work: Str) -> Text { handout.text_of(document.decode(work)) }
+
+test "h writes the handout and says so, and there's nothing to undo" with scenarios {
+  with_work(() => {
+    write_file("mine.json", vowels_work)
+    app = launch("mine.json")
+    before = screen(app)
+    press(app, "h", "Handout written to mine.txt")
+    expect read_file("mine.txt") == handout_of(vowels_work)
+
+    app.type_text("u")
+    wait(1s)
+    expect screen(app) == before
+    expect quit(app) == 0 and read_file("mine.json") == vowels_work
+  })
+}
+
+test "a carried sound is written where it is, and the carry goes on" with scenarios {
+  with_work(() => {
+    write_file("mine.json", vowels_work)
+    app = launch("mine.json")
+    press(app, "h\x1b[C \x1b[Dh", "Carrying i")
+    press(app, "\x1b", "a i u [Ṇ]")
+    expect quit(app) == 0 and read_file("mine.txt") == """
+      2 of 3 named, 0 repeats, 2 markers
+
+      1. i a u [Ṇ]
+      2. ṛ ḷ [K]
+
+      simple vowels
+        iK = i a u ṛ ḷ
+      u i
+        no name for u i
+      a u
+        aṆ = a u
+
+      """
+
+    press(launch("mine.json"), "h", "Handout written")
+    expect read_file("mine.txt") == handout_of(vowels_work)
+  })
+}
+
+test "the handout is the same from any pane, cursor and selected class" with scenarios {
+  work = document.encode(work_from("h y [K] [L] s h [L] e", "h y; s h"))
+  keys = each("", "\x1b[B\x1b[B", "n") + "\t".repeat(each(0..3))
+  with_work(() => {
+    write_file("mine.json", work)
+    press(launch("mine.json"), "{keys}h", "Handout written")
+    expect read_file("mine.txt") == handout_of(work)
+  })
+}
+
+test "the handout is beside the work's file, with just the last ending changed" with scenarios {
+  (file, expected) = each(
+    ("blank", "blank.txt"),
+    (".hidden", ".hidden.txt"),
+    ("notes.txt.json", "notes.txt.txt"),
+    ("term.1/week", "term.1/week.txt"),
+  )
+
+  with_work(() => {
+    write_file("term.1/other", "")
+    press(launch(file), "h", "Handout written to {expected}")
+    expect read_file(expected) == "0 of 0 named, 0 repeats, 0 markers\n"
+  })
+}
+
+test "Pāṇini's handout is the same on a screen of any size" with scenarios {
+  (columns, rows) = each((80, 24), (200, 60))
+  with_work(() => {
+    write_file("term/other", "")
+    app = launch("term/week.2.json --lesson panini")
+    app.resize(columns, rows)
+    app.type_text("h")
+    wait(1s)
+    expect screen(app, columns, rows).lines()[rows - 1].contains("written to term/week.2.txt")
+    expect read_file("term/week.2.txt") == handout.text_of(Lesson.panini.workbench())
+  })
+}
+
+test "word of the handout lasts until the next key, whichever that is" with scenarios {
+  key = each("z", "\t", "\x1b", "\x1b[C", "m", "c", "y", "?")
+  with_work(() => {
+    app = launch()
+    press(app, "h", "Handout written")
+    wait(10s)
+    expect screen(app).contains("Handout written")
+    app.type_text(key)
+    wait(1s)
+    expect not screen(app).contains("Handout written")
+  })
+}
+
+test "in a form h is a sound, and it writes nothing behind the help or Why" with scenarios {
+  with_work(() => {
+    app = launch()
+    app.type_text("?h?yhych y\r")
+    expect quit(app) == 0 and saved_rows() == "a i h y" and read_file("work.txt") is none
+  })
+}
+
+test "if the handout can't be written, the screen says why and the work goes on" with scenarios {
+  with_work(() => {
+    write_file("work.txt/inside", "")
+    app = launch()
+    press(app, "h", "Handout not written: work.txt: it's a folder")
+    press(app, "m", "1 marker")
+    wait(1s)
+    expect saved_rows() == "a [Ṇ] i" and quit(app) == 0
+  })
+}
+
+test "a full disk keeps the earlier handout, and both failures are shown" with scenarios {
+  with_work(() => {
+    write_file("work.txt", "earlier")
+    app = launch()
+    set_disk_fault(:full)
+    press(app, "m", "Not saved")
+    press(app, "h", "Handout not written")
+    expect screen(app).contains("Not saved") and read_file("work.txt") == "earlier"
+  })
+}
+
+test "the handout has the rows on the screen, even if they can't be saved" with scenarios {
+  with_work(() => {
+    app = launch()
+    write_file("work.json", "theirs")
+    press(app, "mh", "Handout written")
+    expect read_file("work.txt") == handout.text_of(work_from("a [Ṇ] i", "a"))
+  })
+}
+
+test "work that's kept in a .txt file isn't replaced by a handout" with scenarios {
+  with_work(() => {
+    write_file("work.txt", begun)
+    app = launch(each("work.txt", "work.json"))
+    press(app, "h", "Handout not written: it would replace the saved work in work.txt")
+    expect quit(app) == 0 and read_file("work.txt") == begun
+  })
 }

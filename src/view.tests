@@ -367,6 +367,13 @@ test "the hints and the help mention the page Why" {
   expect student.press("?").contains("y       see why the order is economical")
 }
 
+test "the help mentions the handout, and is whole at 80 by 24" {
+  var student = Student(Workbench([], []))
+  lines = student.press("?").lines()
+  expect lines[1].contains("╭ Help") and lines[21].contains("Esc close") and lines[22].contains("╰")
+  expect lines.any(line => line.contains("h       write a handout") and line.contains("your work"))
+}
+
 test "y opens the page from any pane, and Esc or y goes back to that pane" {
   var student = Student(work_from("a i [K]", "a i"))
   before = student.press("\t".repeat(each(0..3)))
