@@ -1,5 +1,5 @@
 #!/usr/bin/env python3
-"""Edits work far larger than any language needs in the built program, and checks what it saves."""
+"""Edits work far larger than any language needs in the built program, and checks what it writes."""
 import fcntl
 import json
 import os
@@ -15,6 +15,9 @@ END = "\x1b[F"
 
 signal.alarm(120)  # A hang fails the test.
 
+# The program runs in another folder than its work's, where its limits must still allow the handout.
+os.makedirs("elsewhere", exist_ok=True)
+
 
 def read_until(keyboard, text):
     screen = b""
@@ -22,16 +25,34 @@ def read_until(keyboard, text):
         screen += os.read(keyboard, 4096)
 
 
+def check_handout(saved):
+    """Compares the handout's classes with the saved file's, which have no titles."""
+    expected = ""
+    for each in saved["classes"]:
+        expected += each["sounds"] + "\n"
+        if not each["abbreviations"]:
+            expected += f"  no name for {each['sounds']}\n"
+        for given in each["abbreviations"]:
+            for reading in given["readings"]:
+                warning = "" if reading["is_exact"] else " (not this class)"
+                expected += f"  {given['name']} = {reading['sounds']}{warning}\n"
+
+    with open("work.txt", encoding="utf-8") as file:
+        _, rows, classes = file.read().split("\n\n")
+    assert len(rows.splitlines()) == len(saved["rows"])
+    assert classes == expected
+
+
 def edit(work, keys, reads_why=False):
-    """Opens the work, types the keys, quits, and returns what was saved."""
+    """Opens the work, types the keys, writes the handout, quits, and returns what was saved."""
     with open("work.json", "w", encoding="utf-8") as file:
         json.dump(work, file)
 
     started = time.monotonic()
     keyboard, terminal = pty.openpty()
     fcntl.ioctl(terminal, termios.TIOCSWINSZ, struct.pack("4H", 24, 80, 0, 0))
-    command = [os.environ["PROGRAM"], "work.json"]
-    program = subprocess.Popen(command, stdin=terminal, stdout=terminal)
+    command = [os.path.abspath(os.environ["PROGRAM"]), "../work.json"]
+    program = subprocess.Popen(command, stdin=terminal, stdout=terminal, cwd="elsewhere")
     os.close(terminal)
 
     read_until(keyboard, b"named")
@@ -43,7 +64,7 @@ def edit(work, keys, reads_why=False):
         assert waited < 1, f"the page Why took {waited:.2f} s to open"
         os.write(keyboard, b"y")
 
-    os.write(keyboard, (keys + "q").encode())
+    os.write(keyboard, (keys + "hq").encode())
     try:
         while os.read(keyboard, 4096):
             pass
@@ -53,7 +74,9 @@ def edit(work, keys, reads_why=False):
     assert program.wait() == 0
     print(f"{time.monotonic() - started:.2f} s")
     with open("work.json", encoding="utf-8") as file:
-        return json.load(file)
+        saved = json.load(file)
+    check_handout(saved)
+    return saved
 
 
 def sounds(first, end):
