@@ -1,11 +1,11 @@
 // The work as plain text, for printing. It's made from the workbench alone, so nothing on the
 // screen can affect it.
-import ./arrangement { Item }
+import ./arrangement { Item, Row, are_rows_of }
 import ./naming { Abbreviation, Verdict }
-import ./readings
+import ./readings { Reading }
 import ./rows_view
-import ./stretches { Stretch }
-import ./symbol { spaced }
+import ./stretches { Stretch, is_stretch }
+import ./symbol { lists, spaced }
 import ./workbench { Class, Workbench }
 
 pub fn text_of(bench: Workbench) -> Text {
@@ -18,21 +18,51 @@ fn counts_line(bench: Workbench) -> Text {
   "{counts.named}, {counts.repeats}, {counts.markers}"
 }
 
+// **Whole rows.** Each row has a line, with its number and its items as the screen spells them.
+spec fn are_row_lines(items: [Item], rows: [Row], spellings: [Text], lines: [Text]) -> Bool {
+  are_rows_of(items, rows)
+    and spellings.size == items.size
+    and (every at, item in items { rows_view.is_drawn_as(items, item, spellings[at]) })
+    and lines.size == rows.size
+    and every at, row in rows { lines[at] == row_line(at, spellings[row.start..row.end]) }
+}
+
 fn row_lines(items: [Item]) -> List<Text> {
+  claim any rows: List<Row>, spellings: List<Text> { are_row_lines(items, rows, spellings, result) }
+
   rows = arrangement.rows_of(items)
   spellings = rows_view.spellings_of(items)
-  List.filled_by(rows.size, at => "{at + 1}. {spellings[rows[at].start..rows[at].end].join(" ")}")
+  List.filled_by(rows.size, at => row_line(at, spellings[rows[at].start..rows[at].end]))
+}
+
+fn row_line(at: Size, spellings: [Text]) -> Text {
+  claim result == "{at + 1}. {spellings.join(" ")}"
+
+  "{at + 1}. {spellings.join(" ")}"
 }
 
 fn class_lines(bench: Workbench) -> List<Text> {
-  var lines = List<Text>()
-  for at, class in bench.classes {
-    lines.push(on_one_line(class.label()))
-    lines.append(verdict_lines(bench.items, class, bench.verdicts[at]))
+  // **All classes,** in their order, each with its heading and then what these rows make of it.
+  claim any entries: List<Entry> {
+    entries.size == bench.classes.size
+      and result == entries.flat_map(entry => entry.lines())
+      and every at, class in bench.classes {
+        entries[at].heading == on_one_line(class.label())
+          and are_verdict_lines(bench.items, class, bench.verdicts[at], entries[at].below)
+      }
   }
 
-  lines
+  entries = List.filled_by(bench.classes.size, at => Entry {
+    heading: on_one_line(bench.classes[at].label()),
+    below: verdict_lines(bench.items, bench.classes[at], bench.verdicts[at]),
+  })
+
+  entries.flat_map(entry => entry.lines())
 }
+
+data Entry { heading: Text, below: List<Text> }
+
+fn Entry.lines(self) -> List<Text> { [@heading] + @below }
 
 // A title that came from a file can hold anything, and its second line could pass for a name.
 fn on_one_line(title: Str) -> Text {
@@ -44,19 +74,68 @@ fn on_one_line(title: Str) -> Text {
   line
 }
 
-fn verdict_lines(items: [Item], class: Class, verdict: Verdict) -> List<Text> {
+// **All names.** A class has the lines of each of its names in turn, or else says that it has none.
+spec fn are_verdict_lines(items: [Item], class: Class, verdict: Verdict, lines: [Text]) -> Bool {
   match verdict {
-    :named(names) => names.flat_map(given => name_lines(items, class, given))
+    :named(names) => any groups: List<List<Text>> {
+      groups.size == names.size
+        and lines == groups.flat_map(group => group)
+        and every at, given in names { are_name_lines(items, class, given, groups[at]) }
+    }
+    :intruded(_) | :unplaced(_) => lines.size == 1 and any sounds: Text {
+      lists(sounds, class.members) and lines[0] == "  no name for {sounds}"
+    }
+  }
+}
+
+fn verdict_lines(items: [Item], class: Class, verdict: Verdict) -> List<Text> {
+  claim if naming.is_verdict_on(items, class.members, verdict) {
+    are_verdict_lines(items, class, verdict, result)
+  }
+
+  match verdict {
+    :named(names) => names.map(given => name_lines(items, class, given)).flat_map(group => group)
     :intruded(_) | :unplaced(_) => ["  no name for {spaced(class.members)}"]
   }
 }
 
+spec fn are_name_lines(items: [Item], class: Class, given: Abbreviation, lines: [Text]) -> Bool {
+  lines.size == given.readings.size and every at, stretch in given.readings {
+    is_reading_line(items, class, given.name.spoken(), stretch, lines[at])
+  }
+}
+
 fn name_lines(items: [Item], class: Class, given: Abbreviation) -> List<Text> {
+  claim if naming.are_readings_of(items, given.name, given.readings) {
+    are_name_lines(items, class, given, result)
+  }
+
   name = given.name.spoken()
   given.readings.map(stretch => reading_line(items, class, name, stretch))
 }
 
+// **True readings.** A line has just the stretch's sounds, and a warning unless they're the class.
+spec fn is_reading_line(
+  items: [Item],
+  class: Class,
+  name: Str,
+  stretch: Stretch,
+  line: Str,
+) -> Bool {
+  any reading: Reading, sounds: Text {
+    readings.describes(items, class.members, stretch, reading)
+      and lists(sounds, reading.sounds)
+      and if stretches.holds_exactly(items, stretch, class.members) {
+        line == "  {name} = {sounds}"
+      } else {
+        line == "  {name} = {sounds} (not this class)"
+      }
+  }
+}
+
 fn reading_line(items: [Item], class: Class, name: Str, stretch: Stretch) -> Text {
+  claim if is_stretch(items, stretch) { is_reading_line(items, class, name, stretch, result) }
+
   reading = readings.describe(items, class.members, stretch)
   warning = if reading.is_exact { "" } else { " (not this class)" }
   "  {name} = {spaced(reading.sounds)}{warning}"

@@ -15,6 +15,9 @@ import ./storage { Storage }
 import ./styles
 import ./view { App }
 
+// The limits have to allow any file, so this rules out any other way to write one.
+claim never uses files except [io.read, Storage.save, Storage.write_handout]
+
 // Orders speech sounds and end markers, so that every class can be named as one stretch.
 data Options {
   file: cli.File,   // where the work is kept. It's created if it's missing

@@ -58,6 +58,7 @@ pub fn Storage.save(edit self, bench: Frozen<Workbench>, overwrites: Bool = fals
   }
 
   claim before document.encode(encoded) { identical(encoded, bench.value) }
+  claim before io.update(path: target) { identical(target, old @path) }
   claim never uses files except [io.update]
 
   if @saved is some(kept) and kept.is_same_work(bench.value) { return }
@@ -80,6 +81,15 @@ pub fn Storage.save(edit self, bench: Frozen<Workbench>, overwrites: Bool = fals
 
 // Writes the handout in place of whatever is at that path, unless that's where work is kept.
 pub fn Storage.write_handout(self, path: Path, bench: Workbench) {
+  // **Only the handout.** Nothing else is written, and nor is that if it's the work's own file.
+  claim never uses files except [io.is_same_file, io.update]
+  claim before io.update(path: target) {
+    identical(target, path) and io.is_same_file(path, @path) returned false
+  }
+
+  claim before handout.text_of(written) { identical(written, bench) }
+  claim if succeeds { io.update returned _ }
+
   // Only the names can tell that it's the work's own file while that's missing.
   if path.display() == @path.display() or io.is_same_file(path, @path) { fail KeptForWork {} }
 
