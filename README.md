@@ -28,6 +28,7 @@ It's laid out for a terminal of at least 80 by 24. `?` lists all of the keys.
 | `m`, `x` | Close a row with a marker, or remove what's at the cursor |
 | `n`, `p` | Show the next or the previous class |
 | `y` | Open or close the page Why |
+| `h` | Write a handout to print |
 | `u`, `U`, `q` | Undo, redo and quit |
 
 Sounds can be in any script that your terminal draws, with spaces between them. On a plain keyboard,
@@ -42,6 +43,10 @@ say just that fewer may be possible.
 The file is saved as you work. It's JSON, with the rows, the count of repeats, the classes that force
 one, the spare items, and each class with its abbreviations and their readings. To set an exercise,
 enter its classes and hand out copies of the file.
+
+The handout is plain text, with the counts, the rows, and every reading of each class's names. It's
+written beside the file, so `mine.json` gives `mine.txt`, and replaces any earlier handout without
+asking. It never replaces saved work, so work that's kept in a `.txt` file has to be renamed first.
 
 ## What's proved
 
@@ -95,6 +100,18 @@ that opening the page changes nothing but to put down what's carried, are only t
 *The first proof stops before the record becomes JSON, and the second at the call that updates the
 file. Writing and reading the JSON, and that those bytes are what reaches the file, are only tested.*
 
+**The handout.** For any rows and classes:
+- Each row has a line, with its number and all of its items, spelled as in the rows' pane.
+- Each class is listed in its order, with a line for every reading of every name, or else "no name
+  for" its sounds. A reading has just its stretch's sounds, and "(not this class)" just when they
+  aren't the class.
+- Nothing but a save or a handout changes a file. A handout is written only to the path that was given
+  for it, and only after the system has said that this isn't the work's own file.
+
+*The first two proofs stop at the text of each line. The counts, how a title or a name is written,
+joining the parts, the file's name and that this text reaches it, sparing other saved work, and that
+`h` passes on the work as it is and leaves it alone, are only tested.*
+
 A proof says nothing about a call that panics. Telling whether the work has changed relies on
 Stet's model of Sets, which leaves out their hash tables.
 
@@ -108,6 +125,8 @@ Stet's model of Sets, which leaves out their hash tables.
 - How sounds are typed and names are spelled. Pāṇini's rows give his classes their 41 traditional names.
 - The group and the list of items are also compared with a model that tries every order and every
   removal. With 100 sounds and 200 classes, the built program opens the page Why within a second.
+- The handout is compared with a plain model, and in the built program with the saved file. It's the
+  same from any pane, cursor, selected class or size of screen, and is left whole if a write fails.
 - Work reads back as it was saved, with any spellings.
 - When saves happen, and that they don't overwrite someone else's changes. The tests include power
   cuts, a full disk, two copies of the program on one file, and a file that's removed or replaced.
