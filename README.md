@@ -50,70 +50,75 @@ asking. It never replaces saved work, so work that's kept in a `.txt` file has t
 
 ## What's proved
 
-**Names.** For any rows and classes:
+These rules hold for any rows and classes.
+
+**Names.**
 - A class gets a name only if a reading of that name holds exactly its sounds, and it gets every such name.
 - A marker never counts as a member, even if it's spelled like a sound.
-- Each name comes with all of its readings and no others. No name or reading is listed twice.
+- Each name comes with all of its readings and no others, and none is listed twice. A name here is a
+  first sound and a marker, so two may be spelled alike: the sounds *h* and *ha* both make *haL*.
 - If a class has no name but some stretch holds all of it, the stretch reported is one with the fewest
-  intruders, and the sounds said to intrude are exactly its others. Ties go as NOTES.md says.
-- "No stretch" is the verdict only if none holds the class, and it lists just the sounds that no stretch holds.
+  intruders. Those are exactly its sounds that aren't in the class. Ties go as NOTES.md says.
+- A class gets "no stretch" only if none holds all of it. The sounds blamed are just those in no stretch.
 - The names, the intruders and the count of repeats are never out of date with the rows.
 
-**Edits.** Carrying a sound or marker leaves the rest in their order. Moving a row exchanges it, whole,
-with the closed row beside it, and the cursor keeps its item. Adding, repeating, respelling or removing
-an item, and entering, changing or removing a class, changes nothing else, except that a class brings
-its new sounds, once each. *Which key makes which edit, what a form passes on, where a carried item
-lands, Esc and undo are only tested.*
+**Edits.**
+- Carrying a sound or marker leaves the rest in their order.
+- Moving a row exchanges it, whole, with the closed row beside it, and the cursor keeps its item.
+- Adding, repeating, respelling or removing a sound or marker changes nothing else.
+- Nor does entering, changing or removing a class, except that its new sounds join the rows, once each.
+
+*Only tested: which key makes which edit, what a form passes on, where a carried item lands, Esc and undo.*
 
 **The screen.**
-- A class is marked ✓ just when it's named. Its pane is given every reading of every name, or else its
+- A class is marked ✓ just when it's named. Its pane has every reading of every name, or else its
   nearest stretch.
 - Each reading has the right ✓ or ✗, ends, row numbers, sounds, "Intruding" and "Left out".
 - At any width, the lines of the rows hold every sound and marker once and in order, under the row
-  numbers that the readings use. Whatever the spellings, just the markers begin with a bracket, and
-  just the repeated sounds end with a star.
+  numbers that the readings use.
+- Whatever the spellings, only the markers begin with a bracket, and only the repeated sounds end
+  with a star.
 
-*These proofs stop at the text of each line. Putting each class and line in its place, what the
-terminal library draws, and scrolling to all of it are only tested.*
-
-**The page Why.** For any rows, and at least one class:
+**The page Why,** once there's a class.
 - It says that a repeat is needed exactly when no rows without one name every class.
-- The group that it shows forces a repeat, doesn't once any one class is left out, and is the earliest
-  that does. Cut down to the sounds shown it still forces one, and without any one of them it doesn't.
+- The group of classes that it picks forces a repeat, doesn't once any one is left out, and is the
+  earliest that does.
+- The few sounds that it picks from them still force a repeat, and don't once any one is left out.
 - The verdict says that classes have no name just when some have none, and otherwise goes as NOTES.md
   says. If it's "No order has fewer repeats", then no rows that name every class have fewer.
 - It lists every marker and every copy of a repeated sound, once and in order. Removing one takes the
-  name from exactly the classes shown for it, and it's called spare just when there are none.
+  name from exactly the classes listed for it, and it's called spare just when there are none.
 - None of the page's own keys changes the rows or the classes.
 
-*These proofs stop at the text of each passage. The numbers in the saving, the count of classes with no
-name, how an item's spelling, row and place are written, wrapping and scrolling, where Enter goes, and
-that opening the page changes nothing but to put down what's carried, are only tested.*
+*Only tested: that the group's lines show the classes and sounds that were picked, the numbers in the
+saving, the count of classes with no name, each item's spelling, row and place as shown, where Enter
+goes, that opening the page only puts down what's carried, and that other keys do nothing behind it.*
 
 **The file.**
 - What's saved has every row, with each sound and marker once and in order, every class, and the
-  count of repeats. Its names, readings, row numbers, `is_exact`, intruders and group are the ones
-  above, and it has the right row and place for just the spare items.
-- A save updates the file, or else fails, whenever the work differs from what was last saved, and it
-  encodes no other work. After a failure, the next save doesn't take anything as saved.
+  count of repeats. Its names, readings, row numbers, intruders, forcing group and spare items are
+  right for those rows.
+- A save is skipped only if that same work was the last to be saved, and no save has failed since.
+  Otherwise it updates the file, or fails.
 
-*The first proof stops before the record becomes JSON, and the second at the call that updates the
-file. Writing and reading the JSON, and that those bytes are what reaches the file, are only tested.*
+*Only tested: turning the work into JSON and back, and that this JSON is what reaches the file.*
 
-**The handout.** For any rows and classes:
+**The handout.**
 - Each row has a line, with its number and all of its items, spelled as in the rows' pane.
-- Each class is listed in its order, with a line for every reading of every name, or else "no name
-  for" its sounds. A reading has just its stretch's sounds, and "(not this class)" just when they
-  aren't the class.
-- Nothing but a save or a handout changes a file. A handout is written only to the path that was given
-  for it, and only after the system has said that this isn't the work's own file.
+- For each class, a line is made for every reading of every name, or else one that says "no name
+  for" its sounds.
+- A reading's line has just its stretch's sounds, and "(not this class)" just when they aren't the class.
+- Nothing but a save or a handout changes a file. A handout is written only after a check that it
+  isn't the work's own file.
 
-*The first two proofs stop at the text of each line. The counts, how a title or a name is written,
-joining the parts, the file's name and that this text reaches it, sparing other saved work, and that
-`h` passes on the work as it is and leaves it alone, are only tested.*
+*Only tested: that all of those lines reach the file, each under its class, the counts, the file's name,
+and that `h` uses the work as it is and leaves it alone. So is sparing other work, which has to be
+undamaged. Any other file with the handout's name is replaced, as is the file that such a link leads to.*
 
-A proof says nothing about a call that panics. Telling whether the work has changed relies on
-Stet's model of Sets, which leaves out their hash tables.
+**Where the proofs stop.** For the screen, the page Why and the handout, they stop at the text of each
+line. How a name or a class's title is written, putting each line in its place, wrapping, scrolling and
+what the terminal draws are only tested. The proofs take Stet's own library on trust, and say nothing
+about a step that fails one of the run-time checks below.
 
 ## What's only tested
 
