@@ -30,3 +30,42 @@ These follow from what NOTES.md says, but could hurt a user. The worst is first.
    read, but `W` does nothing there, and the hints that say how to close the page are hidden.
 5. **Holding `r` down is slow.** Adding 100 copies each of a sound and its marker took 3 s in all, and
    200 of each took 36 s and made a file of 6 MB. It opened again in 0.7 s.
+
+## 2027-01-08, of f0d53db
+
+**No bug found.** This review looked where the one above didn't, in the built program, mostly under tmux:
+- The terminal: resizing down to 1 by 1, Ctrl-Z with `bg`, `fg` and `kill`, pipes in and out, no colour,
+  terminals' replies, Alt keys, pastes in and out of forms, the mouse behind a form, and escape codes in titles.
+- 150 random runs of 60 actions. Undoing all of each gave the first work, and redoing all gave the last.
+- Files edited by hand: a byte-order mark, CRLF, a field or the whole work twice, and work inside other JSON.
+- Saves that meet a held lock, a limit on file size or a named pipe, and 40 `kill -9`s timed to hit a save.
+  The file was always whole after a kill. Pāṇini's work, printed after a failed save, opened again.
+- Opening, carrying and entering a class in seven works of 100 sounds and 200 classes, and scrolling to
+  the last of 25,600 readings.
+
+Not tried: a file or folder that the user may not write, since the review ran as root.
+
+### For the owner to decide
+The five cases above still stand, as the code hasn't changed. These are new, and the worst is first.
+
+1. **Unsaved work is printed at such length that its rows can be lost.** With 100 sounds and 200 classes,
+   copy another file over `mine.json`, and press `m` and `q`. About 4,000 lines are printed, with the rows
+   near the top. tmux keeps 2,000 by default, so the rows were gone. Pāṇini's lesson prints 920. `q` doesn't
+   ask first, and the program won't run with its output piped. Should it print just the rows and classes?
+2. **An Alt key in a form throws away what was typed, and then edits the rows.** Press `c`, type `k kh`,
+   and press Alt-x. The form closes, the sound at the cursor is removed, and that's saved. Alt-Backspace,
+   the usual way to delete a word, closes it too, and the letters typed next are commands. `u` undoes those
+   edits, but doesn't bring back the typing. Should a form ignore Alt?
+3. **The list of classes can hide that a name has two readings.** With the rows
+   `b a [Ṇ] [K] [Ṅ] [C] [Ṭ] [M] c [M]`, the class `a b` has `baṆ baK baṄ baC baṬ…` and no "(2 ways)" for *baM*.
+   Its own pane does show that name first, with both readings.
+4. **A carried sound drifts right when it goes down.** With the rows `a i u [Ṇ] ṛ ḷ e [K]`, pick up a and
+   press ↓. It lands second, in `ṛ a ḷ e`, where the cursor alone would be first. ↑ then gives `i a u`.
+5. **With hundreds of copies, the page Why misses its second.** List 100 sounds twice, each time with a
+   `[K]` after every sound, and select a class of all 100, among 200 classes. The page took 1.6 s, each
+   step of a carry about 1 s, and the file had 24 MB. The other six works carried 30 steps within a second.
+6. **Three cases that take some contriving.**
+   - If `mine.txt` is a link to `mine.json`, and that has been removed, `h` writes the handout to `mine.json`.
+   - If edited work's file is replaced by a named pipe, `q` hangs, and the work isn't printed.
+   - A title in a file may begin with spaces, so `"  aK = i"` passes in the handout for a reading of the
+     class above it.
