@@ -1,11 +1,12 @@
 // These tests run the real main on a simulated machine, where waiting takes no time.
+import file_details
 import sockets { FakeSignals }
 import system { FakeDisk, FakeEnv, FakeLog, FakeStdin, FakeStdout }
 import unix { FakeTerminal }
 import extra/tui
 import server/scenarios {
-  HostProcess, becomes_true, read_file, remove_file, run_command, set_disk_fault, start_command,
-  wait, write_file,
+  HostProcess, becomes_true, main_host, read_file, remove_file, run_command, set_disk_fault,
+  start_command, wait, write_file,
 }
 import ./handout
 import ./helpers { work_from, written }
@@ -451,5 +452,48 @@ test "work that's kept in a .txt file isn't replaced by a handout" with scenario
     app = launch(each("work.txt", "work.json"))
     press(app, "h", "Handout not written: it would replace the saved work in work.txt")
     expect quit(app) == 0 and read_file("work.txt") == begun
+  })
+}
+
+const first_rows = "a i u [Ṇ] ṛ ḷ e [K] o [C]"
+
+fn mine() -> Text { document.encode(work_from(first_rows, "a i u")) }
+
+fn with_mine(scene: fn()) {
+  scenarios.run(main, autostart: false, files: [("mine.json", mine())], scene)
+}
+
+fn all_files() -> Map<Text, List<u8>> { main_host().edit_disk((edit disk) => copy disk.files) }
+
+fn link_handout_to(target: Path) {
+  main_host().run_function(() => file_details.make_symlink(target, "mine.txt"))
+}
+
+test "h leaves alone an essay, damaged work, and a link to a thesis or to nothing" with scenarios {
+  with_mine(() => {
+    write_file("thesis.tex", "my thesis\n")
+    match each("essay", "damaged", "thesis", "nothing") {
+      "essay" => write_file("mine.txt", "my essay\n")
+      "damaged" => write_file("mine.txt", mine() + ",")
+      "thesis" => link_handout_to("thesis.tex")
+      else => link_handout_to("gone.txt")
+    }
+
+    before = all_files()
+    app = launch("mine.json")
+    press(app, "h", "Handout not written: mine.txt")
+    expect quit(app) == 0 and all_files() == before
+  })
+}
+
+test "h replaces an empty file or a handout, also through a link, which stays" with scenarios {
+  earlier = each("", "41 of 41 named, 1 repeat, 14 markers\n\n1. a i u [Ṇ]\n")
+  target = each("mine.txt", "linked.txt")
+  with_mine(() => {
+    write_file(target, earlier)
+    if target != "mine.txt" { link_handout_to("linked.txt") }
+    press(launch("mine.json"), "h", "Handout written to mine.txt")
+    expect read_file(target) == handout_of(mine()) and all_files().size == 2
+    expect handout_of(mine()).starts_with("1 of 1 named, 0 repeats, 3 markers\n")
   })
 }
