@@ -90,6 +90,65 @@ test "a handout replaces an earlier one, and leaves the work's file alone" {
   expect saved_rows() == ""
 }
 
+data Numbers { named: u64, classes: u64, repeats: u16, markers: u16 }
+
+fn Numbers.line(self) -> Text {
+  repeats = Int(@repeats).with_noun("repeat")
+  "{@named} of {@classes} named, {repeats}, {Int(@markers).with_noun("marker")}"
+}
+
+// What may have the handout's name. Only `empty` and `counts` are there to be replaced.
+type Occupant =
+  | empty
+  | counts(Numbers, rest: List<u8>)
+  | counts_misspelled(Numbers, at: u8)
+  | counts_cut_short(Numbers, at: u8)
+  | counts_further_down(Numbers, above: Text)
+  | anything(List<u8>)
+
+fn Occupant.contents(self) -> List<u8> {
+  match self {
+    :empty => []
+    :counts(numbers, rest) => concat([numbers.line(), "\n", rest])
+    :counts_misspelled(numbers, at) => {
+      var line = numbers.line().into_bytes()
+      line.insert(at % (line.size + 1), 'x')
+      line
+    }
+    :counts_cut_short(numbers, at) => {
+      line = numbers.line()
+      concat([line.first_bytes(at % (line.size - 1)), "\n"])
+    }
+    :counts_further_down(numbers, above) => concat(["#{above}\n", numbers.line(), "\n"])
+    :anything(bytes) => concat(["#", bytes])
+  }
+}
+
+test "a handout replaces just what's empty or begins with counts, through any links" (
+  occupant: Occupant?,
+) {
+  storage = open(file, none).0
+  links = each(0..3)
+  names: List<Path> = [sheet, "linked.txt", "thesis.tex"]
+  for at in 0..links { file_details.make_symlink(names[at + 1], names[at]) }
+  if occupant is some(found) { io.save(names[links], found.contents()) }
+
+  var expected = copy Fs.files
+  may_write = if occupant is some(found) { found is :empty | :counts(_, _) } else { links == 0 }
+  if may_write {
+    expected[names[links].display()] = handout.text_of(work("a").value).into_bytes()
+  }
+
+  is_written = {
+    storage.write_handout(sheet, work("a").value)
+    true
+  } catch _ {
+    false
+  }
+
+  expect is_written == may_write and Fs.files == expected
+}
+
 test "a handout never takes the place of the work's own file, whatever has become of that" {
   storage = open(sheet, none).0
   match each("kept", "changed", "removed") {
