@@ -1,9 +1,7 @@
 # Notes
 
 ## Open questions about the spec
-- **What should `h` do if the `.txt` file is itself saved work?** Work kept in `mine.txt` has its own
-  file as its handout's name. Rule 7 wins, so no handout is written, and the screen says why. It could
-  be written under another name.
+None.
 
 ## Rules that must always hold
 1. A class gets a name only when the stretch holds exactly its sounds, and it gets every such name.
@@ -21,6 +19,7 @@
 11. The handout's counts, rows, names and readings are those of the rows at the moment when I press `h`.
 12. The same work always gives the same handout, whatever the screen's size, the cursor or the
     selected class.
+13. `h` never changes a file that has something other than a handout in it.
 
 ## Other rules that a user would notice
 - A name counts even if only one of its readings is the class, as Pāṇini's *haL* and *aṆ* do. The
@@ -85,9 +84,10 @@
 - With 100 sounds and 200 classes, the page opens within a second, and doesn't slow a carry.
 - `h`, from any pane, writes a handout beside the work's file, under that name with its ending, if any,
   changed to `.txt`. In a form it's a letter, and in the help and the page Why it does nothing.
-  - It replaces an earlier handout without asking, and follows a link of that name. It never replaces
-    the work's own file, or any other that opens as work.
-  - Until the next key, the screen says that it was written, with its name, or why it wasn't. A
+  - It replaces a file only if that's empty, or its first line is a handout's line of counts, with any
+    numbers. That line may end in CR LF. A link is followed only to such a file, and one that leads
+    nowhere is refused. So is the work's own file. `h` never picks another name.
+  - Until the next key, the screen says that it was written, or why it wasn't, with its name. A
     failure isn't tried again, and doesn't affect the exit code.
   - It's no step to undo. What's being carried is written where it is, and the carry goes on.
 - The handout has three parts, with one blank line between them. An empty part is left out. No line is

@@ -45,8 +45,10 @@ one, the spare items, and each class with its abbreviations and their readings. 
 enter its classes and hand out copies of the file.
 
 The handout is plain text, with the counts, the rows, and every reading of each class's names. It's
-written beside the file, so `mine.json` gives `mine.txt`, and replaces any earlier handout without
-asking. It never replaces saved work, so work that's kept in a `.txt` file has to be renamed first.
+written beside the file, so `mine.json` gives `mine.txt`, and replaces an empty file or an earlier
+handout without asking. A handout is known by its first line, the counts, so **notes that you add under
+that line are replaced with it.** If anything else has that name, such as an essay, saved work or a link
+that leads nowhere, no handout is written, and the screen says why. Rename that file first.
 
 ## What's proved
 
@@ -112,8 +114,8 @@ goes, that opening the page only puts down what's carried, and that other keys d
   isn't the work's own file.
 
 *Only tested: that all of those lines reach the file, each under its class, the counts, the file's name,
-and that `h` uses the work as it is and leaves it alone. So is sparing other work, which has to be
-undamaged. Any other file with the handout's name is replaced, as is the file that such a link leads to.*
+and that `h` uses the work as it is and leaves it alone. So is that it replaces only an empty file
+or a handout, whether or not through a link.*
 
 **Where the proofs stop.** For the screen, the page Why and the handout, they stop at the text of each
 line. How a name or a class's title is written, putting each line in its place, wrapping, scrolling and

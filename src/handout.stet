@@ -18,6 +18,29 @@ fn counts_line(bench: Workbench) -> Text {
   "{counts.named}, {counts.repeats}, {counts.markers}"
 }
 
+// Reports whether the first line is one that `counts_line` makes, with any numbers.
+pub fn is_handout(contents: [u8]) -> Bool {
+  line = contents.cut('\n').0.utf8() else return false
+  match line.trim_suffix("\r").split(' ').list() {
+    [
+      named,
+      "of",
+      classes,
+      "named,",
+      repeats,
+      "repeat," | "repeats,",
+      markers,
+      "marker" | "markers",
+    ] => [named, classes, repeats, markers].all(word => is_number(word))
+    else => false
+  }
+}
+
+// A count may be written with commas, as in 1,200.
+fn is_number(word: Str) -> Bool {
+  word.split(',').all(digits => not digits.is_empty() and digits.bytes.all(byte => byte.is_digit()))
+}
+
 // **Whole rows.** Each row has a line, with its number and its items as the screen spells them.
 spec fn are_row_lines(items: [Item], rows: [Row], spellings: [Text], lines: [Text]) -> Bool {
   are_rows_of(items, rows)

@@ -82,6 +82,20 @@ test "any title takes one line, and an ordinary one is left as it is" (title: Te
   }
 }
 
+test "a handout is known by its first line alone" {
+  expect is_handout(text_of(Workbench(items_from("a ".repeat(1201)), [])))
+  expect is_handout("0 of 1 named, 1 repeat, 1 marker" + each("", "\n", "\r\nmy notes"))
+  expect not is_handout(
+    each(
+      "\n0 of 1 named, 1 repeat, 1 marker",
+      "0 of 1 named, 1 repeat, 1 marker, and my essay",
+      "0 of  named, 1 repeat, 1 marker",
+      "0 of 1 named, , repeats, 1 marker",
+      "\{}",
+    )
+  )
+}
+
 fn model_rows(items: [Item]) -> Text {
   var text = ""
   for at, item in items {

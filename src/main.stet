@@ -80,6 +80,8 @@ fn State.write_handout(self) -> Notice {
   @storage.write_handout(path, @app.editor.bench.value) catch e {
     return not_written(match e {
       storage.KeptForWork(_) => "it would replace the saved work in {path.display()}"
+      storage.NotHandout(_) => "{path.display()} has something other than a handout in it"
+      storage.BrokenLink(_) => "{path.display()} is a link that leads nowhere"
       io.Error(reason) => reason.unquoted()
     })
   }

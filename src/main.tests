@@ -428,12 +428,12 @@ test "if the handout can't be written, the screen says why and the work goes on"
 
 test "a full disk keeps the earlier handout, and both failures are shown" with scenarios {
   with_work(() => {
-    write_file("work.txt", "earlier")
+    write_file("work.txt", handout_of(begun))
     app = launch()
     set_disk_fault(:full)
     press(app, "m", "Not saved")
     press(app, "h", "Handout not written")
-    expect screen(app).contains("Not saved") and read_file("work.txt") == "earlier"
+    expect screen(app).contains("Not saved") and read_file("work.txt") == handout_of(begun)
   })
 }
 

@@ -18,6 +18,8 @@ pub type Storage {
 pub data AlreadyBegun {}
 pub data ChangedElsewhere {}
 pub data KeptForWork {}
+pub data NotHandout {}
+pub data BrokenLink {}
 
 // Reads the file, or creates it if it's missing. A lesson can only be begun in a new file.
 pub fn open(take path: Path, lesson: Lesson?) -> (Storage, Workbench) {
@@ -79,10 +81,10 @@ pub fn Storage.save(edit self, bench: Frozen<Workbench>, overwrites: Bool = fals
   (@saved, @replaceable) = (bench, [contents])
 }
 
-// Writes the handout in place of whatever is at that path, unless that's where work is kept.
+// Writes the handout, if that name is free or leads to an empty file or an earlier handout.
 pub fn Storage.write_handout(self, path: Path, bench: Workbench) {
   // **Only the handout.** Nothing else is written, and nor is that if it's the work's own file.
-  claim never uses files except [io.is_same_file, io.update]
+  claim never uses files except [files.read, io.update]
   claim before io.update(path: target) {
     identical(target, path) and io.is_same_file(path, @path) returned false
   }
@@ -92,10 +94,15 @@ pub fn Storage.write_handout(self, path: Path, bench: Workbench) {
 
   // Only the names can tell that it's the work's own file while that's missing.
   if path.display() == @path.display() or io.is_same_file(path, @path) { fail KeptForWork {} }
+  if io.exists(path) and io.stat(path) is none { fail BrokenLink {} }
 
   contents = handout.text_of(bench).into_bytes()
   io.update(path, wait: 1s, found => {
-    if found is some(current) and is_work(current) { fail KeptForWork {} }
+    if found is some(current) and not current.is_empty() and not handout.is_handout(current) {
+      if is_work(current) { fail KeptForWork {} }
+      fail NotHandout {}
+    }
+
     contents
   })
 }

@@ -81,10 +81,11 @@ test "of several copies that save at once, just one succeeds, and the file has i
 }
 
 const sheet: Path = "work.txt"
+const earlier_handout = "41 of 41 named, 1 repeat, 14 markers\n"
 
 test "a handout replaces an earlier one, and leaves the work's file alone" {
   storage = open(file, none).0
-  io.save(sheet, each("", "a much longer handout\n".repeat(9), "\{}"))
+  io.save(sheet, each("", earlier_handout + "a much longer handout\n".repeat(9)))
   storage.write_handout(sheet, work("a").value)
   expect io.read_text(sheet) == "0 of 0 named, 0 repeats, 0 markers\n\n1. a\n"
   expect saved_rows() == ""
@@ -175,9 +176,9 @@ test "nor does it through a link, in either direction" {
   expect io.read_text(file) == "theirs"
 }
 
-test "whatever fails, a handout doesn't replace other work" {
+test "whatever fails, a handout doesn't replace other work or an essay" {
   storage = open(file, none).0
-  other = document.encode(work("i").value)
+  other = each(document.encode(work("i").value), "my essay\n")
   io.save(sheet, other)
   simulate(() => storage.write_handout(sheet, work("a").value) catch _ {})
   expect io.read_text(sheet) == other
@@ -185,14 +186,14 @@ test "whatever fails, a handout doesn't replace other work" {
 
 test "whatever fails, the handout is whole, and it's the new one if it's said to be written" {
   storage = open(file, none).0
-  io.save(sheet, "earlier")
+  io.save(sheet, earlier_handout)
   is_written = simulate(() => {
     storage.write_handout(sheet, work("a").value) catch io.Error(_) { return false }
     true
   })
 
   found = io.read_text(sheet)
-  expect found == handout.text_of(work("a").value) or (found == "earlier" and not is_written)
+  expect found == handout.text_of(work("a").value) or (found == earlier_handout and not is_written)
 }
 
 test "of several copies that write the handout at once, one's is left whole" {
