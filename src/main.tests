@@ -497,3 +497,49 @@ test "h replaces an empty file or a handout, also through a link, which stays" w
     expect handout_of(mine()).starts_with("1 of 1 named, 0 repeats, 3 markers\n")
   })
 }
+
+const changed_warning = "Not saved: something else changed the file"
+
+fn other_work() -> Text { document.encode(work_from("p t [K]", "p t")) }
+
+fn launch_and_edit(keys: Str) -> HostProcess {
+  app = launch("mine.json")
+  app.type_text(keys)
+  wait(1s)
+  app
+}
+
+test "edited work's file is replaced, and the screen warns with no key pressed" with scenarios {
+  (keys, rows) = each(("m", "a [Ṅ] i u [Ṇ] ṛ ḷ e [K] o [C]"), ("mu", first_rows))
+  with_mine(() => {
+    app = launch_and_edit(keys)
+    write_file("mine.json", other_work())
+    press(app, "", changed_warning)
+    expect read_file("mine.json") == other_work()
+
+    app.type_text("W")
+    expect quit(app) == 0 and saved_rows("mine.json") == rows and all_files().size == 1
+  })
+}
+
+test "a removed file is written again, though the only edit was undone" with scenarios {
+  with_mine(() => {
+    app = launch_and_edit("mu")
+    remove_file("mine.json")
+    if each(true, false) {
+      expect becomes_true(2s, () => read_file("mine.json") == mine())
+    }
+
+    expect quit(app) == 0 and read_file("mine.json") == mine() and all_files().size == 1
+  })
+}
+
+test "a removed file stays removed if the work was only looked at" with scenarios {
+  keys = each("", "\x1b[C  ", "uU", "e\r", "\te\r", " \x1b[A")
+  with_mine(() => {
+    app = launch_and_edit(keys)
+    remove_file("mine.json")
+    wait(3s)
+    expect quit(app) == 0 and all_files().is_empty()
+  })
+}
