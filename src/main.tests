@@ -12,6 +12,7 @@ import ./handout
 import ./helpers { work_from, written }
 
 const begun = `{"rows":[{"sounds":"a i"}],"classes":[{"sounds":"a"}]}`
+const changed_warning = "Not saved: something else changed the file"
 
 fn with_work(scene: fn()) {
   scenarios.run(main, autostart: false, files: [("work.json", begun)], scene)
@@ -230,7 +231,7 @@ test "saved work that's then removed or overwritten isn't lost on the way out" w
   })
 }
 
-type Happening = add_marker | pause | file_removed | file_replaced
+type Happening = add_marker | undo | carry_and_put_back | pause | file_removed | file_replaced
 type Happenings = List<Happening> where it.size <= 8
 
 test "whatever becomes of the file, edits end up in it or printed, and others' are kept" (
@@ -238,14 +239,27 @@ test "whatever becomes of the file, edits end up in it or printed, and others' a
 ) with scenarios {
   with_work(() => {
     app = launch()
-    var markers = 0, is_theirs = false, is_gone = false
+    var markers = 0, is_edited = false, is_theirs = false, is_gone = false
     for happening in happenings {
       match happening {
         :add_marker => {
-          markers += 1
+          (markers, is_edited) = (markers + 1, true)
           press(app, "m", "{markers} marker")
         }
-        :pause => wait(1s)
+        :undo => {
+          markers = max(markers - 1, 0)
+          press(app, "u", "{markers} marker")
+        }
+        :carry_and_put_back => {
+          is_edited = true
+          press(app, " \x1b[C", "Carrying")
+          press(app, "\x1b", "pick up")
+        }
+        :pause => {
+          wait(2s)
+          expect screen(app).contains(changed_warning) == (is_edited and is_theirs)
+          if is_edited and not is_theirs { expect saved_rows().count("[") == markers }
+        }
         :file_removed => {
           if read_file("work.json") is not none { remove_file("work.json") }
           (is_theirs, is_gone) = (false, true)
@@ -258,12 +272,12 @@ test "whatever becomes of the file, edits end up in it or printed, and others' a
     }
 
     exit_code = quit(app)
-    expect exit_code == if markers > 0 and is_theirs { 1 } else { 0 }
+    expect exit_code == if is_edited and is_theirs { 1 } else { 0 }
     if is_theirs {
       expect read_file("work.json") == "theirs"
       printed_rows = app.terminal_output().cut_text(`"classes"`).0
       expect printed_rows.count(`"marker": `) == markers
-    } else if markers > 0 {
+    } else if is_edited {
       expect saved_rows().count("[") == markers
     } else {
       expect read_file("work.json") == if is_gone { none } else { begun }
@@ -497,8 +511,6 @@ test "h replaces an empty file or a handout, also through a link, which stays" w
     expect handout_of(mine()).starts_with("1 of 1 named, 0 repeats, 3 markers\n")
   })
 }
-
-const changed_warning = "Not saved: something else changed the file"
 
 fn other_work() -> Text { document.encode(work_from("p t [K]", "p t")) }
 
