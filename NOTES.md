@@ -62,7 +62,9 @@ None.
   refused and left alone. So is `--lesson` with a file that exists.
 - If a save fails, the screen says so and it's tried again. A file that something else has changed is
   overwritten only after `W`. Work that's still unsaved at the end is printed, and the exit code is 1.
-  Edited work counts as unsaved again if, by the end, its file has been removed or changed.
+- Work counts as edited from its first change on, even if that's undone, or is a carry that's put back.
+  From then on the program notices within two seconds, and again at the end, that its file has been
+  removed or changed. A removed file is written again, and a changed one gets the warning with `W`.
 - `y` opens the page Why from any pane, and puts down whatever is being carried, where it is. Esc or
   `y` closes it. All of it can be read at 80 by 24, by scrolling. With no classes it says only that
   there are none yet. Otherwise it has four parts:

@@ -23,7 +23,13 @@ pub type Editor {
   before_carry: Version? = none,
   past: List<Version> = [],
   future: List<Version> = [],
+  pub readonly is_edited: Bool = false,
 }
+  // **No edit goes unnoticed.** Work counts as edited from its first change on, even if that's
+  // undone.
+  claim every method {
+    if old @is_edited or not @bench.is_same_work((old @bench).value) { @is_edited }
+  }
 
 pub fn Editor.new(take bench: Workbench) -> Editor { Editor { bench: Frozen.of(bench) } }
 
@@ -254,8 +260,8 @@ pub fn Editor.put_class(edit self, class: Class, replacing: Size? = none) {
   if replacing is some(at) { classes[at] = class } else { classes.push(class) }
 
   new_sounds = class.members.difference(arrangement.sounds_of(@bench.items))
-  @bench =
-    Frozen.of(Workbench(copy @bench.items + new_sounds.map(sound => Item.sound(sound)), classes))
+  items = copy @bench.items + new_sounds.map(sound => Item.sound(sound))
+  @set_bench(Frozen.of(Workbench(items, classes)))
   @remember(before)
 }
 
@@ -270,7 +276,7 @@ pub fn Editor.remove_class(edit self) {
   var classes = copy @bench.classes
   classes.remove(@selected)
   @selected = position_after_removal(@selected, classes.size)
-  @bench = Frozen.of(Workbench(copy @bench.items, classes))
+  @set_bench(Frozen.of(Workbench(copy @bench.items, classes)))
   @remember(before)
 }
 
@@ -295,8 +301,18 @@ fn Editor.insert_after_cursor(edit self, added: [Item]) {
 }
 
 fn Editor.set_items(edit self, take items: List<Item>, cursor: Size) {
-  @bench = Frozen.of(@bench.with_items(items))
+  claim @bench.items == old items and @cursor == cursor
+  claim identical(@bench.classes, old @bench.classes)
+
+  @set_bench(Frozen.of(@bench.with_items(items)))
   @cursor = cursor
+}
+
+fn Editor.set_bench(edit self, take bench: Frozen<Workbench>) {
+  claim identical(@bench, old bench)
+
+  @is_edited = @is_edited or not bench.is_same_work(@bench.value)
+  @bench = bench
 }
 
 // Ends any carry, and returns the version to `remember` once the edit is made.
@@ -317,5 +333,6 @@ fn Editor.version(self) -> Version {
 }
 
 fn Editor.restore(edit self, take version: Version) {
-  (@bench, @cursor, @selected) = (version.bench, version.cursor, version.selected)
+  @set_bench(version.bench)
+  (@cursor, @selected) = (version.cursor, version.selected)
 }

@@ -163,6 +163,16 @@ fn Editor.perform(edit self, step: Step) {
   }
 }
 
+test "work counts as edited just when some step has changed it" (steps: List<Step>) {
+  var editor = editor_at(each("", "a b [K] c [C] d"), 0), has_changed = false
+  start = editor.bench
+  for step in steps {
+    editor.perform(step)
+    if not editor.bench.is_same_work(start.value) { has_changed = true }
+    expect editor.is_edited == has_changed
+  }
+}
+
 test "the cursors stay in range, and every edit can be undone and redone" (steps: List<Step>) {
   var editor = editor_at(each("", "a b [K] c [C] d"), 0)
   start = editor.bench

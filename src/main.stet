@@ -16,7 +16,7 @@ import ./styles
 import ./view { App }
 
 // The limits have to allow any file, so this rules out any other way to write one.
-claim never uses files except [io.read, Storage.save, Storage.write_handout]
+claim never uses files except [files.read, Storage.save, Storage.write_handout]
 
 // Orders speech sounds and end markers, so that every class can be named as one stretch.
 data Options {
@@ -43,6 +43,9 @@ type State {
 }
 
 fn State.save(edit self, overwrites: Bool = false) {
+  // Edited work is unsaved again once its file has been removed or changed.
+  if @app.editor.is_edited { @storage.recheck() }
+
   @status = :saved
   @storage.save(@app.editor.bench, overwrites) catch e {
     @status = match e {
@@ -148,8 +151,6 @@ fn main() -> u8 {
     io.report(1, "sounds: can't use the terminal: {e}")
   }
 
-  // This is the last chance to keep edits whose file has been removed or replaced since their save.
-  if not state.app.editor.bench.is_same_work(bench) { state.storage.recheck() }
   state.save()
   reason: LogLine = match state.status {
     :saved => return exit_code

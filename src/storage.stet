@@ -1,5 +1,6 @@
 // Keeps a workbench in its file, without overwriting what someone else has put there, and writes
 // its handout.
+import file_details
 import io
 import ./document
 import ./handout
@@ -38,10 +39,10 @@ pub fn open(take path: Path, lesson: Lesson?) -> (Storage, Workbench) {
 
 // Looks at the file, so that the next save isn't skipped if that no longer has what was saved.
 pub fn Storage.recheck(edit self) {
-  claim never uses files except [io.read]
+  claim never uses files except [files.read]
 
-  // If it can't be read, that save will say why.
-  found: List<u8>? = io.read(copy @path) catch io.Error(_) { none }
+  // If it can't be read, that save will say why. Reading a named pipe in its place would hang.
+  found: List<u8>? = file_details.open_regular_file(@path).read_all() catch io.Error(_) { none }
   if not (found is some(contents) and @replaceable.has(contents)) { @saved = none }
 }
 
