@@ -555,3 +555,42 @@ test "a removed file stays removed if the work was only looked at" with scenario
     expect quit(app) == 0 and all_files().is_empty()
   })
 }
+
+test "when the window is closed, unsaved work goes to a new file that opens" with scenarios {
+  with_mine(() => {
+    app = launch_and_edit("m")
+    write_file("mine.json", other_work())
+    press(app, "", changed_warning)
+    app.signal(:hup)
+    expect app.wait_for_exit(5s) == 129 and read_file("mine.json") == other_work()
+    expect read_file("mine.json.unsaved1")
+      == document.encode(work_from("a [Ṅ] i u [Ṇ] ṛ ḷ e [K] o [C]", "a i u"))
+    press(launch("mine.json.unsaved1"), "", "a [Ṅ]")
+  })
+}
+
+test "unsaved work takes the first free name, which the last message gives" with scenarios {
+  with_mine(() => {
+    write_file("mine.json.unsaved1", "keep\n")
+    app = launch_and_edit("mu")
+    write_file("mine.json", other_work())
+    expect quit(app) == 1 and read_file("mine.json.unsaved2") == mine()
+    expect app.terminal_output()
+      .trim_end()
+      .ends_with("the work is kept in mine.json.unsaved2 instead: something else changed the file")
+
+    expect not app.terminal_output().contains(`"rows"`)
+    expect read_file("mine.json") == other_work() and read_file("mine.json.unsaved1") == "keep\n"
+  })
+}
+
+test "unsaved work is printed if no new file can be written either" with scenarios {
+  with_mine(() => {
+    app = launch("mine.json")
+    set_disk_fault(:full)
+    press(app, "m", "Not saved")
+    expect quit(app) == 1 and app.terminal_output().contains(`"marker": "Ṅ"`)
+    expect app.terminal_output().contains("so it's printed above")
+    expect read_file("mine.json") == mine() and all_files().size == 1
+  })
+}
