@@ -231,15 +231,44 @@ test "saved work that's then removed or overwritten isn't lost on the way out" w
   })
 }
 
-type Happening = add_marker | undo | carry_and_put_back | pause | file_removed | file_replaced
+type Happening =
+  | add_marker
+  | undo
+  | carry_and_put_back
+  | pause
+  | file_removed
+  | file_replaced
+  | name_taken
+
 type Happenings = List<Happening> where it.size <= 8
 
-test "whatever becomes of the file, edits end up in it or printed, and others' are kept" (
+table Leaving   | exit_code: Int {
+  quit          | 0
+  ctrl_c        | 130
+  input_ended   | 130
+  window_closed | 129
+  terminated    | 143
+}
+
+fn leave(app: HostProcess, leaving: Leaving) -> Int? {
+  match leaving {
+    :quit => app.type_text("q")
+    :ctrl_c => app.type_text("\x03")
+    :input_ended => app.close_input()
+    :window_closed => app.signal(:hup)
+    :terminated => app.signal(:term)
+  }
+
+  app.wait_for_exit(5s)
+}
+
+test "whatever becomes of the file, edits end up in it or beside it, and others' are kept" (
   happenings: Happenings,
+  leaving: Leaving,
 ) with scenarios {
   with_work(() => {
     app = launch()
-    var markers = 0, is_edited = false, is_theirs = false, is_gone = false
+    var markers = 0, taken = 0, is_edited = false, is_theirs = false, is_gone = false
     for happening in happenings {
       match happening {
         :add_marker => {
@@ -268,15 +297,25 @@ test "whatever becomes of the file, edits end up in it or printed, and others' a
           write_file("work.json", "theirs")
           (is_theirs, is_gone) = (true, false)
         }
+        :name_taken => {
+          taken += 1
+          write_file("work.json.unsaved{taken}", "keep")
+        }
       }
     }
 
-    exit_code = quit(app)
-    expect exit_code == if is_edited and is_theirs { 1 } else { 0 }
+    is_unsaved = is_edited and is_theirs
+    is_signal = leaving is :window_closed | :terminated
+    expect leave(app, leaving) == if is_unsaved and not is_signal { 1 } else { leaving.exit_code }
+
+    for number in 1..=taken { expect read_file("work.json.unsaved{number}") == "keep" }
+    beside = "work.json.unsaved{taken + 1}"
+    expect (read_file(beside) is not none) == is_unsaved
+    if is_unsaved { expect saved_rows(beside).count("[") == markers }
+    expect not app.terminal_output().contains(`"rows"`)
+
     if is_theirs {
       expect read_file("work.json") == "theirs"
-      printed_rows = app.terminal_output().cut_text(`"classes"`).0
-      expect printed_rows.count(`"marker": `) == markers
     } else if is_edited {
       expect saved_rows().count("[") == markers
     } else {
