@@ -20,6 +20,8 @@ None.
 12. The same work always gives the same handout, whatever the screen's size, the cursor or the
     selected class.
 13. `h` never changes a file that has something other than a handout in it.
+14. When I quit or close the window, work that I've edited is in its file, in a new one beside it, or
+    printed.
 
 ## Other rules that a user would notice
 - A name counts even if only one of its readings is the class, as Pāṇini's *haL* and *aṆ* do. The
@@ -61,7 +63,11 @@ None.
   ignored when it's opened, and worked out again. A damaged file, or one with an unknown field, is
   refused and left alone. So is `--lesson` with a file that exists.
 - If a save fails, the screen says so and it's tried again. A file that something else has changed is
-  overwritten only after `W`. Work that's still unsaved at the end is printed, and the exit code is 1.
+  overwritten only after `W`.
+- Work that's still unsaved at the end, however that comes, goes to the first free name of
+  `FILE.unsaved1`, `FILE.unsaved2` and so on. A folder or a link takes a name too. The last message gives
+  that name and the reason. The work is printed only if that file can't be written either. In both cases
+  the exit code is 1, unless a signal ended the program.
 - Work counts as edited from its first change on, even if that's undone, or is a carry that's put back.
   From then on the program notices within two seconds, and again at the end, that its file has been
   removed or changed. A removed file is written again, and a changed one gets the warning with `W`.

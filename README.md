@@ -44,6 +44,11 @@ The file is saved as you work. It's JSON, with the rows, the count of repeats, t
 one, the spare items, and each class with its abbreviations and their readings. To set an exercise,
 enter its classes and hand out copies of the file.
 
+Once you've edited the work, its file is watched. If that's removed, it's written again. If something
+else changes it, the screen says so, and `W` overwrites it. Work that's still unsaved when you quit or
+close the window goes to a new file beside its own, such as `mine.json.unsaved1`, which opens like any
+other. It's printed only if that can't be written either.
+
 The handout is plain text, with the counts, the rows, and every reading of each class's names. It's
 written beside the file, so `mine.json` gives `mine.txt`, and replaces an empty file or an earlier
 handout without asking. A handout is known by its first line, the counts, so **notes that you add under
@@ -102,15 +107,20 @@ goes, that opening the page only puts down what's carried, and that other keys d
   right for those rows.
 - A save is skipped only if that same work was the last to be saved, and no save has failed since.
   Otherwise it updates the file, or fails.
+- Every edit that changes the work makes it count as edited, and no undo takes that back.
+- If the last save fails, a new file is written, which replaces nothing. Something is printed in its
+  place just when that fails too.
 
-*Only tested: turning the work into JSON and back, and that this JSON is what reaches the file.*
+*Only tested: turning the work into JSON and back, that this JSON is what reaches the file, the new file
+or the terminal, the new file's name, noticing that a file was removed or changed, and that every way of
+leaving comes to that last save.*
 
 **The handout.**
 - Each row has a line, with its number and all of its items, spelled as in the rows' pane.
 - For each class, a line is made for every reading of every name, or else one that says "no name
   for" its sounds.
 - A reading's line has just its stretch's sounds, and "(not this class)" just when they aren't the class.
-- Nothing but a save or a handout changes a file. A handout is written only after a check that it
+- Nothing but a save, a new file of unsaved work or a handout changes a file. A handout is written only after a check that it
   isn't the work's own file.
 
 *Only tested: that all of those lines reach the file, each under its class, the counts, the file's name,

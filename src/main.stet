@@ -16,7 +16,7 @@ import ./styles
 import ./view { App }
 
 // The limits have to allow any file, so this rules out any other way to write one.
-claim never uses files except [files.read, Storage.save, Storage.write_handout]
+claim never uses files except [files.read, Storage.save, Storage.save_beside, Storage.write_handout]
 
 // Orders speech sounds and end markers, so that every class can be named as one stretch.
 data Options {
@@ -43,6 +43,8 @@ type State {
 }
 
 fn State.save(edit self, overwrites: Bool = false) {
+  claim if @status is :saved { Storage.save returned _ }
+
   // Edited work is unsaved again once its file has been removed or changed.
   if @app.editor.is_edited { @storage.recheck() }
 
@@ -124,6 +126,36 @@ fn run_on_screen(edit state: State) -> ui.Ending {
   ending
 }
 
+// Returns false, and says where the work is instead, if it can't be saved in its own file.
+fn State.save_at_end(edit self) -> Bool {
+  // **Never lost.** The work is saved, or else goes to a new file, or only failing that is printed.
+  claim if result {
+    Storage.save returned _
+  } else {
+    Storage.save_beside returned _ or Console.print called
+  }
+
+  claim before Console.print(_) { Storage.save_beside failed _ }
+
+  @save()
+  reason: LogLine = match @status {
+    :saved => return true
+    :changed_elsewhere => "something else changed the file"
+    :failed(problem) => "{system.unquoted_line(problem)}"
+  }
+
+  bench = @app.editor.bench
+  path = @storage.save_beside(bench.value) catch io.Error(_) {
+    Console.print(document.encode(bench.value))
+    Log.line("sounds: the work isn't saved, so it's printed above: {reason}")
+    return false
+  }
+
+  name = system.unquoted_line(path.display().trim_prefix("./"))
+  Log.line("sounds: the work is kept in {name} instead: {reason}")
+  false
+}
+
 fn main() -> u8 {
   options = cli.read<Options>("sounds") catch e { return cli.report(e) }
   (opened, bench) = storage.open(options.file.path(), options.lesson) catch e {
@@ -151,13 +183,5 @@ fn main() -> u8 {
     io.report(1, "sounds: can't use the terminal: {e}")
   }
 
-  state.save()
-  reason: LogLine = match state.status {
-    :saved => return exit_code
-    :changed_elsewhere => "something else changed the file"
-    :failed(problem) => "{system.unquoted_line(problem)}"
-  }
-
-  Console.print(document.encode(state.app.editor.bench.value))
-  io.report(1, "sounds: the work isn't saved, so it's printed above: {reason}")
+  if state.save_at_end() { exit_code } else { 1 }
 }

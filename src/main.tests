@@ -174,7 +174,8 @@ test "a full disk is reported, and the save is tried again" with scenarios {
   })
 }
 
-test "of two copies that edit at once, one saves and the other prints its work" with scenarios {
+test "of two copies that edit at once, one saves and the other keeps its work beside"
+    with scenarios {
   with_work(() => {
     (marking, removing) = (launch(), launch())
     simulate(only: [], () => {
@@ -187,7 +188,7 @@ test "of two copies that edit at once, one saves and the other prints its work" 
     (winner, loser) = if marking_won { (marking, removing) } else { (removing, marking) }
     expect winner.exit_code() == 0 and loser.exit_code() == 1
     expect saved_rows() == if marking_won { "a [Ṇ] i" } else { "i" }
-    expect loser.terminal_output().contains(`"sounds": "i"`)
+    expect saved_rows("work.json.unsaved1") == if marking_won { "i" } else { "a [Ṇ] i" }
   })
 }
 
@@ -225,7 +226,7 @@ test "saved work that's then removed or overwritten isn't lost on the way out" w
       expect quit(app) == 0 and saved_rows() == "a [Ṇ] i"
     } else {
       write_file("work.json", begun)
-      expect quit(app) == 1 and app.terminal_output().contains(`"marker": "Ṇ"`)
+      expect quit(app) == 1 and saved_rows("work.json.unsaved1") == "a [Ṇ] i"
       expect read_file("work.json") == begun
     }
   })

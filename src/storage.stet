@@ -82,6 +82,26 @@ pub fn Storage.save(edit self, bench: Frozen<Workbench>, overwrites: Bool = fals
   (@saved, @replaceable) = (bench, [contents])
 }
 
+// Saves work that can't go in its own file under the first free name beside that, which it returns.
+pub fn Storage.save_beside(self, bench: Workbench) -> Path {
+  // **Only a new file.** Nothing is replaced, and the name returned is the one that was written.
+  claim never uses files except [io.save_new]
+  claim if succeeds {
+    any io.save_new(path: target) returned _ { identical(target, result) }
+  }
+
+  claim before document.encode(encoded) { identical(encoded, bench) }
+
+  contents = document.encode(bench)
+  var number = 0
+  loop {
+    number += 1
+    path: Path = "{@path}.unsaved{number}"
+    io.save_new(path, contents, wait: 1s) catch io.Error { reason: :exists, .. } { continue }
+    return path
+  }
+}
+
 // Writes the handout, if that name is free or leads to an empty file or an earlier handout.
 pub fn Storage.write_handout(self, path: Path, bench: Workbench) {
   // **Only the handout.** Nothing else is written, and nor is that if it's the work's own file.

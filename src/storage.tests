@@ -80,6 +80,18 @@ test "of several copies that save at once, just one succeeds, and the file has i
   expect outcomes.has(true)
 }
 
+test "copies that save beside the file at once each get a name that was free" {
+  storage = open(file, none).0
+  file_details.make_symlink("nowhere", "work.json.unsaved1")
+  io.make_folders("work.json.unsaved3")
+  versions: List<Text> = ["a", "i", "u"]
+  paths =
+    simulate(only: [], () => tasks.map(versions, rows => storage.save_beside(work(rows).value)))
+
+  expect paths.map(path => written(document.decode(io.read(path)).items)) == versions
+  expect paths.map(path => path.display()).sorted() == [2, 4, 5].map(n => "./work.json.unsaved{n}")
+}
+
 const sheet: Path = "work.txt"
 const earlier_handout = "41 of 41 named, 1 repeat, 14 markers\n"
 
