@@ -634,3 +634,14 @@ test "unsaved work is printed if no new file can be written either" with scenari
     expect read_file("mine.json") == mine() and all_files().size == 1
   })
 }
+
+test "Alt keys do nothing in a form or the rows, and Esc alone closes a form" with scenarios {
+  with_mine(() => {
+    app = launch_and_edit("ck kh\x1b\x7f\x1bx g\r\x1bx")
+    press(app, "cp", "New class")
+    app.type_text("\x1b")
+    expect becomes_true(2s, () => not screen(app).contains("New class")) and quit(app) == 0
+    expect read_file("mine.json")
+      == document.encode(work_from("{first_rows} k kh g", "a i u; k kh g"))
+  })
+}
