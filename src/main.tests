@@ -645,3 +645,26 @@ test "Alt keys do nothing in a form or the rows, and Esc alone closes a form" wi
       == document.encode(work_from("{first_rows} k kh g", "a i u; k kh g"))
   })
 }
+
+// Each ASCII key but Esc, a letter of another script, and the two ways to send an arrow or Delete.
+fn alt_keys() -> List<Text> {
+  keys = List.filled_by(128, code => "{Char(u8(code))}").filter(key => key != "\x1b")
+  others: List<Text> = ["ṛ", "\x1b[B", "[1;3B", "[1;3D", "[1;7D", "\x1b[3~", "[3;3~"]
+  (keys + others).map(key => "\x1b{key}")
+}
+
+test "no key with Alt does anything, wherever it's pressed" with scenarios {
+  opening =
+    each("", "h", " \x1b[C", "\t", "\t\t", "ck kh\x1b[D", "ck\tmy title", "s", "e", "?", "y")
+  with_mine(() => {
+    app = launch_and_edit("m{opening}")
+    (output, files) = (app.terminal_output(), all_files())
+    for key in alt_keys() {
+      app.type_text(key)
+      wait(100ms)
+      expect app.terminal_output() == output
+    }
+
+    expect app.exit_code() is none and all_files() == files
+  })
+}
