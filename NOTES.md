@@ -52,6 +52,8 @@ None.
 - A new marker is the first of Pāṇini's that's free. After those come Ṇ2, K2 and so on.
 - In a name, a Sanskrit consonant in Latin letters takes an *a* (haL), and one in Devanagari loses its
   virāma (हल्).
+- "Instantly" after Esc, for a key to count as Alt, is within 50 ms. An Alt key doesn't even take away
+  the word of a handout.
 - Undo goes back to when the program was started. A carry is one step, and a sound that's being
   carried is saved where it is.
 - An edit is saved within a quarter of a second, before Ctrl-Z, and on the way out. Just looking

@@ -31,6 +31,9 @@ It's laid out for a terminal of at least 80 by 24. `?` lists all of the keys.
 | `h` | Write a handout to print |
 | `u`, `U`, `q` | Undo, redo and quit |
 
+A key pressed with Alt does nothing. A terminal can't tell Alt from Esc followed instantly by a key, so
+that counts as Alt. The one exception is Esc twice, which is how Alt-Esc arrives, and which works as Esc.
+
 Sounds can be in any script that your terminal draws, with spaces between them. On a plain keyboard,
 type `.r` for ṛ (and so ḷ, ṭ, ḍ, ṇ, ṣ, ṃ and ḥ), `"n` for ṅ, `"s` for ś, `~n` for ñ and `=a` for ā.
 

@@ -111,10 +111,8 @@ fn handout_key(edit state: State) {
 
 // Takes over the terminal, runs the view until it ends, and then puts the terminal back.
 fn run_on_screen(edit state: State) -> ui.Ending {
-  // No key uses Alt, so Esc and a quick second key are read as two.
-  options = ui.Options { uses_alt: false }
   (ending, received) = terminal.full_screen(time_to_stop, screen => with ScreenIo = screen.io() {
-    ui.run(edit state, options, (edit draft, edit provider) => with ui.View = edit provider {
+    ui.run(edit state, (edit draft, edit provider) => with ui.View = edit provider {
       view.show(edit draft.app)
       autosave(edit draft)
       handout_key(edit draft)

@@ -18,6 +18,9 @@ const welcome = """
 pub data App { editor: Editor, form: Form? = none, shows_help: Bool = false, why: Page? = none }
 
 pub fn show(edit app: App) {
+  // A key with Alt does nothing. This comes first, since a text input has Alt keys of its own.
+  ui.intercept_keys(event => event is :key(_, mods) and mods.has_alt)
+
   header(app.editor.bench.value)
   ui.row(height: :fill, () => {
     rows_panel(edit app)

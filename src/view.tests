@@ -27,7 +27,7 @@ fn Student.new(take bench: Workbench, size: (Int, Int) = (80, 24)) -> Student {
 fn Student.press(edit self, keys: Str) -> Text { @frame_after(keys).text() }
 
 fn Student.frame_after(edit self, keys: Str) -> tui.Frame {
-  @session.send_keys(keys, uses_alt: false)
+  @session.send_keys(keys)
   @session.render((edit provider) => with ui.View = edit provider { show(edit @app) })
 }
 
