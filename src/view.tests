@@ -56,6 +56,16 @@ test "keys put back, remove, move rows, undo and redo" {
   expect student.rows_after("U") == "a i u [C]"
 }
 
+test "a carried sound keeps its place from row to row, or is last in a short one" {
+  rows = "a i u [Ṇ] ṛ ḷ e [K] o [C]"
+  var student = Student(work_from(rows, "a i u"))
+  expect student.rows_after(" {down}") == "i u [Ṇ] a ṛ ḷ e [K] o [C]"
+  expect student.rows_after(up) == rows
+  expect student.rows_after(" {right}{right} {down}") == "a i [Ṇ] ṛ ḷ u e [K] o [C]"
+  expect student.rows_after(down) == "a i [Ṇ] ṛ ḷ e [K] o u [C]"
+  expect student.rows_after(down) == "a i [Ṇ] ṛ ḷ e [K] o [C] u"
+}
+
 // Reports whether the screen has these texts, in this order.
 fn has_in_order(screen: Str, texts: [Str]) -> Bool {
   var rest = screen
