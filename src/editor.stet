@@ -37,6 +37,35 @@ pub fn Editor.current_item(self) -> Item? { @bench.items.get(@cursor) }
 
 pub fn Editor.is_carrying(self) -> Bool { @before_carry is not none }
 
+// The sound at `at` is in one of these rows, and the other is the next in that direction.
+spec fn are_rows_to_cross(
+  items: [Item],
+  at: Size,
+  direction: Direction,
+  from: Row,
+  to: Row,
+) -> Bool {
+  is_row(items, from)
+    and is_row(items, to)
+    and from.start <= at < from.end
+    and items[at] is :sound(_)
+    and if direction is :back { to.end == from.start } else { from.end == to.start }
+}
+
+// **A carried sound keeps its place.** It's as far from the start of its new row as it was from
+// that of its old one, or else it's the last sound there.
+spec fn keeps_place(before: [Item], at: Size, direction: Direction, landed: Size) -> Bool {
+  every from: Row, to: Row {
+    if are_rows_to_cross(before, at, direction, from, to) {
+      sounds = to.end - to.start - if before[to.end - 1] is :marker(_) { 1 } else { 0 }
+
+      // A row below starts one item sooner once the sound has been taken out.
+      start = if direction is :back { to.start } else { to.start - 1 }
+      landed - start == min(at - from.start, sounds)
+    }
+  }
+}
+
 // Moves the cursor, and takes along the item that's being carried.
 pub fn Editor.go(edit self, motion: Motion) {
   // **A move changes nothing else,** whichever key made it.
@@ -45,6 +74,10 @@ pub fn Editor.go(edit self, motion: Motion) {
     is_moved(old @bench.items, old @cursor, @cursor, @bench.items)
   } else {
     @bench.items == old @bench.items
+  }
+
+  claim if old @is_carrying() and motion is :row(direction) {
+    keeps_place(old @bench.items, old @cursor, direction, @cursor)
   }
 
   if @bench.items.is_empty() { return }

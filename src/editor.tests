@@ -127,6 +127,44 @@ test "however an item is carried, the others keep their order" (
   expect restored == items
 }
 
+// Each row's items, with an empty row at the end if the last is closed.
+fn split_rows(items: [Item]) -> List<List<Item>> {
+  var rows: List<List<Item>> = [[]]
+  for item in items {
+    rows[rows.size - 1].push(item)
+    if item is :marker(_) { rows.push([]) }
+  }
+
+  rows
+}
+
+test "a sound that's carried up or down takes the same place, or is the row's last" (
+  above: List<SmallItem>,
+  below: List<SmallItem>,
+  direction: Direction,
+) {
+  sound = Item.sound("z")
+  items = above.map(one => one.item()) + [sound] + below.map(one => one.item())
+  var editor = Editor(Workbench(items, []))
+  editor.go_to(above.size)
+  editor.pick_up()
+  editor.go(:row(direction))
+
+  var rows = split_rows(items)
+  from = rows.find_where(row => row.has(sound)) else panic("it was put in")
+  place = rows[from].find(sound) else panic("it's in that row")
+  rows[from].remove(place)
+
+  // Up from the first row it stays put, and down from the last it goes to the very end.
+  to = (from + direction.step).clamp(0, rows.size - 1)
+  sounds = rows[to].count(item => item is :sound(_))
+  rows[to].insert(
+    if to == from and direction is :forward { sounds } else { min(place, sounds) },
+    sound,
+  )
+  expect editor.bench.items == rows.flat_map(row => row) and editor.current_item() == sound
+}
+
 type Step =
   | go(Motion)
   | pick_up
