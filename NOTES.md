@@ -22,6 +22,7 @@ None.
 13. `h` never changes a file that has something other than a handout in it.
 14. When I quit or close the window, work that I've edited is in its file, in a new one beside it, or
     printed.
+15. A sound that's carried up or down to another row keeps its place, if that row is long enough.
 
 ## Other rules that a user would notice
 - A name counts even if only one of its readings is the class, as Pāṇini's *haL* and *aṆ* do. The
@@ -54,6 +55,9 @@ None.
   virāma (हल्).
 - "Instantly" after Esc, for a key to count as Alt, is within 50 ms. An Alt key doesn't even take away
   the word of a handout.
+- A sound that's carried up or down into a row that's too short becomes its last sound, and has that
+  place for its next step. Up from the first row it stays put, and down from the last it goes to the
+  very end, which begins a new row if that one is closed.
 - Undo goes back to when the program was started. A carry is one step, and a sound that's being
   carried is saved where it is.
 - An edit is saved within a quarter of a second, before Ctrl-Z, and on the way out. Just looking

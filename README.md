@@ -74,11 +74,14 @@ These rules hold for any rows and classes.
 
 **Edits.**
 - Carrying a sound or marker leaves the rest in their order.
+- A sound that's carried up or down to another row takes the same place there, counted from its start,
+  or is its last sound if it's too short.
 - Moving a row exchanges it, whole, with the closed row beside it, and the cursor keeps its item.
 - Adding, repeating, respelling or removing a sound or marker changes nothing else.
 - Nor does entering, changing or removing a class, except that its new sounds join the rows, once each.
 
-*Only tested: which key makes which edit, what a form passes on, where a carried item lands, Esc and undo.*
+*Only tested: which key makes which edit, that Alt keys make none, what a form passes on, where any other
+carry lands, Esc and undo.*
 
 **The screen.**
 - A class is marked ✓ just when it's named. Its pane has every reading of every name, or else its

@@ -102,8 +102,11 @@ pub fn Editor.go_to(edit self, at: Size) {
 }
 
 fn cursor_target(items: [Item], at: Size, motion: Motion) -> Size {
+  claim if motion is :row(:back) { keeps_place(items, at, :back, result) }
+
   rows = rows_of(items)
   row = row_at(items, at)
+  proof arrangement.row_is_found(items, rows, at)
   match motion {
     :item(direction) => (at + direction.step).clamp(0, items.size - 1)
     :row(direction) => {
@@ -117,12 +120,30 @@ fn cursor_target(items: [Item], at: Size, motion: Motion) -> Size {
 
 // A carried sound has to land in the row that the cursor would, so before that row's marker.
 fn carry_target(items: [Item], at: Size, motion: Motion) -> Size {
+  claim if motion is :row(direction) { keeps_place(items, at, direction, result) }
+
+  if items[at] is :sound(_) and motion is :row(:forward) { return target_below(items, at) }
   to = cursor_target(items, at, motion)
-  if items[at] is :marker(_) or motion is :item(_) { return to }
+  if items[at] is :sound(_) and motion is :row_end and items[to] is :marker(_) {
+    to - 1
+  } else {
+    to
+  }
+}
+
+fn target_below(items: [Item], at: Size) -> Size {
+  claim keeps_place(items, at, :forward, result)
+
+  rows = rows_of(items)
+  row = row_at(items, at)
+  proof arrangement.row_is_found(items, rows, at)
 
   // Going down from the last row begins a new one.
-  if motion is :row(:forward) and to == at { return items.size - 1 }
-  if to > at and items[to] is :marker(_) { to - 1 } else { to }
+  next = rows.get(row + 1) else return items.size - 1
+  sounds_end = if items[next.end - 1] is :marker(_) { next.end - 1 } else { next.end }
+
+  // Taking the sound out moves that row back by one.
+  min(next.start + at - rows[row].start, sounds_end) - 1
 }
 
 pub fn Editor.pick_up(edit self) {
