@@ -668,3 +668,16 @@ test "no key with Alt does anything, wherever it's pressed" with scenarios {
     expect app.exit_code() is none and all_files() == files
   })
 }
+
+test "a start with no terminal creates nothing, so it can be tried again" with scenarios {
+  scenarios.run(main, autostart: false, () => {
+    for arguments in ["mine.json --lesson vowels", "mine.json"] {
+      result = run_command(arguments)
+      expect result.exit_code == 1 and result.stderr.contains("can't use the terminal")
+      expect all_files().is_empty()
+    }
+
+    press(launch("mine.json --lesson vowels"), "", "0 of 9 named")
+    expect read_file("mine.json") == document.encode(Lesson.vowels.workbench())
+  })
+}
