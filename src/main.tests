@@ -681,3 +681,32 @@ test "a start with no terminal creates nothing, so it can be tried again" with s
     expect read_file("mine.json") == document.encode(Lesson.vowels.workbench())
   })
 }
+
+test "however a start fails, the files are as they were" with scenarios {
+  path = each("work.json", "new.json", "link.json", "nowhere/new.json")
+  arguments = path + each("", " --lesson vowels", " --lesson unknown")
+  obstacle = each("no terminal", "piped input", "piped output")
+  with_work(() => {
+    main_host().run_function(() => file_details.make_symlink("linked.json", "link.json"))
+    before = all_files()
+    app = start_command(
+      arguments,
+      piped_input: if obstacle == "piped input" { "q".bytes } else { none },
+      has_piped_output: obstacle == "piped output",
+      has_terminal: obstacle != "no terminal",
+    )
+
+    expect app.wait_for_exit(5s) == if arguments.ends_with("unknown") { 2 } else { 1 }
+    expect all_files() == before
+  })
+}
+
+test "a new file that can't be written stops the start, and the reason is given" with scenarios {
+  with_work(() => {
+    set_disk_fault(:full)
+    app = start_command("new.json --lesson vowels", has_terminal: true)
+    expect app.wait_for_exit(5s) == 1 and all_files().keys() == ["work.json"]
+    expect app.terminal_output().contains(`sounds: "new.json": `)
+    expect not app.terminal_output().contains("Sounds in a Row")
+  })
+}

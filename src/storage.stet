@@ -24,6 +24,9 @@ pub data BrokenLink {}
 
 // Reads the file, or creates it if it's missing. A lesson can only be begun in a new file.
 pub fn open(take path: Path, lesson: Lesson?) -> (Storage, Workbench) {
+  // **Opening creates nothing,** since the program may yet fail to start.
+  claim never uses files except [files.read]
+
   existing: List<u8>? = io.read(path) catch io.Error { reason: :missing, .. } { none }
   if existing is some(contents) {
     if lesson is not none { fail AlreadyBegun {} }
