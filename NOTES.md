@@ -68,6 +68,7 @@ None.
 - The abbreviations, intruders, count, `forcing_classes` and `spare` in a file may be missing. They're
   ignored when it's opened, and worked out again. A damaged file, or one with an unknown field, is
   refused and left alone. So is `--lesson` with a file that exists.
+- A new file is created only once the program has the terminal, so a start that fails leaves none.
 - If a save fails, the screen says so and it's tried again. A file that something else has changed is
   overwritten only after `W`.
 - Work that's still unsaved at the end, however that comes, goes to the first free name of

@@ -113,6 +113,7 @@ goes, that opening the page only puts down what's carried, and that other keys d
   right for those rows.
 - A save is skipped only if that same work was the last to be saved, and no save has failed since.
   Otherwise it updates the file, or fails.
+- Opening a file only reads it.
 - Every edit that changes the work makes it count as edited, and no undo takes that back.
 - If the last save fails, a new file is written, which replaces nothing. Something is printed in its
   place just when that fails too.
@@ -151,6 +152,7 @@ about a step that fails one of the run-time checks below.
 - The handout is compared with a plain model, and in the built program with the saved file. It's the
   same from any pane, cursor, selected class or size of screen, and is left whole if a write fails.
 - Work reads back as it was saved, with any spellings.
+- A start that fails creates no file.
 - When saves happen, and that they don't overwrite someone else's changes. The tests include power
   cuts, a full disk, two copies of the program on one file, and a file that's removed or replaced.
 

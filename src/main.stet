@@ -111,12 +111,17 @@ fn handout_key(edit state: State) {
 
 // Takes over the terminal, runs the view until it ends, and then puts the terminal back.
 fn run_on_screen(edit state: State) -> ui.Ending {
-  (ending, received) = terminal.full_screen(time_to_stop, screen => with ScreenIo = screen.io() {
-    ui.run(edit state, (edit draft, edit provider) => with ui.View = edit provider {
-      view.show(edit draft.app)
-      autosave(edit draft)
-      handout_key(edit draft)
-    })
+  (ending, received) = terminal.full_screen(time_to_stop, screen => {
+    // A new file is created only now that nothing else can stop the start.
+    state.storage.save(state.app.editor.bench)
+
+    with ScreenIo = screen.io() {
+      ui.run(edit state, (edit draft, edit provider) => with ui.View = edit provider {
+        view.show(edit draft.app)
+        autosave(edit draft)
+        handout_key(edit draft)
+      })
+    }
   })
 
   // If a signal stopped the program, it exits by that signal once main has returned.
@@ -156,11 +161,14 @@ fn State.save_at_end(edit self) -> Bool {
 
 fn main() -> u8 {
   options = cli.read<Options>("sounds") catch e { return cli.report(e) }
-  (opened, bench) = storage.open(options.file.path(), options.lesson) catch e {
+  (opened, bench) = {
+    found = storage.open(options.file.path(), options.lesson)
+    storage.check_folder(options.file)
+    found
+  } catch e {
     reason: LogLine = match e {
       io.Error(problem) => "{problem}"
       document.Invalid(invalid) => "can't read that file: {invalid.reason}"
-      storage.ChangedElsewhere(_) => "something else created that file just now"
       storage.AlreadyBegun(_) => "that file already exists. To go on with it, leave out --lesson"
     }
 
@@ -178,8 +186,13 @@ fn main() -> u8 {
     :quit => 0
     :interrupted => 130  // as a shell reports Ctrl-C
   } catch e {
-    io.report(1, "sounds: can't use the terminal: {e}")
+    match e {
+      io.Error(problem) => io.report(1, "sounds: {problem}")
+      storage.ChangedElsewhere(_) =>
+        io.report(1, "sounds: something else created that file just now")
+      else => io.report(1, "sounds: can't use the terminal: {e}")
+    }
   }
 
-  if state.save_at_end() { exit_code } else { 1 }
+  if not state.app.editor.is_edited or state.save_at_end() { exit_code } else { 1 }
 }

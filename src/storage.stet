@@ -1,5 +1,6 @@
 // Keeps a workbench in its file, without overwriting what someone else has put there, and writes
 // its handout.
+import cli
 import file_details
 import io
 import ./document
@@ -9,7 +10,8 @@ import ./workbench { Workbench }
 
 pub type Storage {
   path: Path,
-  // What the file is known to hold. It's none after a save has failed.
+  // What the file is known to hold. It's none until a new file is saved, and after a save has
+  // failed.
   saved: Frozen<Workbench>?,
   // The contents that may be replaced. A save that fails may still have reached the file, so after
   // one there are two.
@@ -22,7 +24,12 @@ pub data KeptForWork {}
 pub data NotHandout {}
 pub data BrokenLink {}
 
-// Reads the file, or creates it if it's missing. A lesson can only be begun in a new file.
+// Fails if the file's folder is missing, which otherwise only the first save would find.
+pub fn check_folder(file: cli.File) {
+  _ = io.stat("{file.setting().parent_folder()}") else fail io.error(file.path(), :missing)
+}
+
+// Reads the file. If it's missing, the first save creates it, and only then can a lesson be begun.
 pub fn open(take path: Path, lesson: Lesson?) -> (Storage, Workbench) {
   // **Opening creates nothing,** since the program may yet fail to start.
   claim never uses files except [files.read]
@@ -34,10 +41,7 @@ pub fn open(take path: Path, lesson: Lesson?) -> (Storage, Workbench) {
     return (Storage { path, saved: Frozen.of(bench), replaceable: [contents] }, bench)
   }
 
-  bench = lesson?.workbench() else Workbench([], [])
-  var storage = Storage { path, saved: none, replaceable: [] }
-  storage.save(Frozen.of(bench))
-  (storage, bench)
+  (Storage { path, saved: none, replaceable: [] }, lesson?.workbench() else Workbench([], []))
 }
 
 // Looks at the file, so that the next save isn't skipped if that no longer has what was saved.

@@ -9,10 +9,17 @@ const file: Path = "work.json"
 
 fn work(rows: Str) -> Frozen<Workbench> { Frozen.of(Workbench(items_from(rows), [])) }
 
+// Opens a new file and creates it, as the program does when it starts.
+fn begin(path: Path) -> Storage {
+  var storage = open(path, none).0
+  storage.save(work(""))
+  storage
+}
+
 fn saved_rows() -> Text { written(document.decode(io.read(file)).items) }
 
 test "once the disk works again, a save succeeds, whatever became of those before it" {
-  var storage = open(file, none).0
+  var storage = begin(file)
   simulate(
     () => for rows in ["a", "a i"] {
       storage.save(work(rows)) catch io.Error(_) {}
@@ -26,7 +33,7 @@ test "once the disk works again, a save succeeds, whatever became of those befor
 }
 
 test "an earlier version that someone has put back isn't overwritten" {
-  var storage = open(file, none).0
+  var storage = begin(file)
   storage.save(work("a"))
   earlier = io.read(file)
   storage.save(work("a i"))
@@ -36,14 +43,14 @@ test "an earlier version that someone has put back isn't overwritten" {
 }
 
 test "a file that appears just as a new one is begun isn't overwritten" {
-  var storage = Storage { path: file, saved: none, replaceable: [] }
+  var storage = open(file, none).0
   io.save(file, "theirs")
   expect storage.save(work("a")) fails ChangedElsewhere {}
   expect io.read_text(file) == "theirs"
 }
 
 test "permission to overwrite outlasts a full disk, but is only for what was there" {
-  var storage = open(file, none).0
+  var storage = begin(file)
   io.save(file, "theirs")
   Disk.free_bytes = 0
   expect storage.save(work("a"), overwrites: true) fails io.Error { reason: :full, .. }
@@ -68,7 +75,7 @@ test "a file that can't be read just now isn't taken for a missing one" {
 }
 
 test "of several copies that save at once, just one succeeds, and the file has its work" {
-  opened = open(file, none).0
+  opened = begin(file)
   versions: List<Text> = ["a", "i", "u"]
   outcomes = simulate(only: [], () => tasks.map(versions, rows => {
     var storage = copy opened
@@ -81,7 +88,7 @@ test "of several copies that save at once, just one succeeds, and the file has i
 }
 
 test "copies that save beside the file at once each get a name that was free" {
-  storage = open(file, none).0
+  storage = begin(file)
   file_details.make_symlink("nowhere", "work.json.unsaved1")
   io.make_folders("work.json.unsaved3")
   versions: List<Text> = ["a", "i", "u"]
@@ -96,7 +103,7 @@ const sheet: Path = "work.txt"
 const earlier_handout = "41 of 41 named, 1 repeat, 14 markers\n"
 
 test "a handout replaces an earlier one, and leaves the work's file alone" {
-  storage = open(file, none).0
+  storage = begin(file)
   io.save(sheet, each("", earlier_handout + "a much longer handout\n".repeat(9)))
   storage.write_handout(sheet, work("a").value)
   expect io.read_text(sheet) == "0 of 0 named, 0 repeats, 0 markers\n\n1. a\n"
@@ -140,7 +147,7 @@ fn Occupant.contents(self) -> List<u8> {
 test "a handout replaces just what's empty or begins with counts, through any links" (
   occupant: Occupant?,
 ) {
-  storage = open(file, none).0
+  storage = begin(file)
   links = each(0..3)
   names: List<Path> = [sheet, "linked.txt", "thesis.tex"]
   for at in 0..links { file_details.make_symlink(names[at + 1], names[at]) }
@@ -163,7 +170,7 @@ test "a handout replaces just what's empty or begins with counts, through any li
 }
 
 test "a handout never takes the place of the work's own file, whatever has become of that" {
-  storage = open(sheet, none).0
+  storage = begin(sheet)
   match each("kept", "changed", "removed") {
     "changed" => io.save(sheet, "theirs")
     "removed" => io.remove(sheet)
@@ -182,14 +189,14 @@ test "nor does it through a link, in either direction" {
     file_details.make_symlink(sheet, file)
   }
 
-  storage = open(file, none).0
+  storage = begin(file)
   io.save(file, "theirs")
   expect storage.write_handout(sheet, work("a").value) fails KeptForWork {}
   expect io.read_text(file) == "theirs"
 }
 
 test "whatever fails, a handout doesn't replace other work or an essay" {
-  storage = open(file, none).0
+  storage = begin(file)
   other = each(document.encode(work("i").value), "my essay\n")
   io.save(sheet, other)
   simulate(() => storage.write_handout(sheet, work("a").value) catch _ {})
@@ -197,7 +204,7 @@ test "whatever fails, a handout doesn't replace other work or an essay" {
 }
 
 test "whatever fails, the handout is whole, and it's the new one if it's said to be written" {
-  storage = open(file, none).0
+  storage = begin(file)
   io.save(sheet, earlier_handout)
   is_written = simulate(() => {
     storage.write_handout(sheet, work("a").value) catch io.Error(_) { return false }
@@ -209,7 +216,7 @@ test "whatever fails, the handout is whole, and it's the new one if it's said to
 }
 
 test "of several copies that write the handout at once, one's is left whole" {
-  storage = open(file, none).0
+  storage = begin(file)
   versions: List<Text> = ["a", "i u", "e o [K]"]
   _ = simulate(only: [], () => tasks.map(versions, rows => {
     storage.write_handout(sheet, work(rows).value)
