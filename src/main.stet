@@ -26,8 +26,9 @@ data Options {
 
 Options is cli.Cli { file as "FILE", lesson as "--lesson" }
 
-// How long the program has to finish after a signal such as SIGTERM.
-const time_to_stop = 5s
+// How long the program has to finish after a signal such as SIGTERM. Work with hundreds of copies
+// takes seconds to save, and at the end that's tried in its own file and then beside it.
+const time_to_stop = 20s
 const save_interval = 250ms
 
 type SaveStatus = saved | changed_elsewhere | failed(Text)
