@@ -1,7 +1,8 @@
 # Notes
 
 ## Open questions about the spec
-None.
+- **Should the warning of a changed file show over the help?** It can now appear with no key pressed,
+  and the help covers most of it until that's closed. The work is kept at the end either way.
 
 ## Rules that must always hold
 1. A class gets a name only when the stretch holds exactly its sounds, and it gets every such name.
@@ -35,7 +36,8 @@ None.
 - Names that are merely spelled alike are different names, each with only its own readings. The
   sounds *h* and *ha* both make *haL*.
 - There's no limit on repeats. Every reading is laid out and saved, and n copies each of a sound and
-  its marker have n × n, so hundreds of copies are slow.
+  its marker have n × n, so hundreds of copies are slow. A changed file may then take over two seconds
+  to be noticed.
 - A class is a set of at least one sound. Its title is optional, and two classes may be alike.
   Its sounds are shown and saved in the order in which they were given, which doesn't affect its names.
 - The list of classes cuts off names and intruders that don't fit. The class's own pane has them all.
@@ -53,8 +55,7 @@ None.
 - A new marker is the first of Pāṇini's that's free. After those come Ṇ2, K2 and so on.
 - In a name, a Sanskrit consonant in Latin letters takes an *a* (haL), and one in Devanagari loses its
   virāma (हल्).
-- "Instantly" after Esc, for a key to count as Alt, is within 50 ms. An Alt key doesn't even take away
-  the word of a handout.
+- A key counts as Alt if it comes within 50 ms of Esc. It doesn't even clear the word of a handout.
 - A sound that's carried up or down into a row that's too short becomes its last sound, and has that
   place for its next step. Up from the first row it stays put, and down from the last it goes to the
   very end, which begins a new row if that one is closed.
@@ -68,7 +69,7 @@ None.
 - The abbreviations, intruders, count, `forcing_classes` and `spare` in a file may be missing. They're
   ignored when it's opened, and worked out again. A damaged file, or one with an unknown field, is
   refused and left alone. So is `--lesson` with a file that exists.
-- A new file is created only once the program has the terminal, so a start that fails leaves none.
+- A new file is created only once the program has the terminal.
 - If a save fails, the screen says so and it's tried again. A file that something else has changed is
   overwritten only after `W`.
 - Work that's still unsaved at the end, however that comes, goes to the first free name of

@@ -127,8 +127,8 @@ leaving comes to that last save.*
 - For each class, a line is made for every reading of every name, or else one that says "no name
   for" its sounds.
 - A reading's line has just its stretch's sounds, and "(not this class)" just when they aren't the class.
-- Nothing but a save, a new file of unsaved work or a handout changes a file. A handout is written only after a check that it
-  isn't the work's own file.
+- Nothing but a save, a new file of unsaved work or a handout changes a file. A handout is written
+  only after a check that it isn't the work's own file.
 
 *Only tested: that all of those lines reach the file, each under its class, the counts, the file's name,
 and that `h` uses the work as it is and leaves it alone. So is that it replaces only an empty file
@@ -152,9 +152,10 @@ about a step that fails one of the run-time checks below.
 - The handout is compared with a plain model, and in the built program with the saved file. It's the
   same from any pane, cursor, selected class or size of screen, and is left whole if a write fails.
 - Work reads back as it was saved, with any spellings.
-- A start that fails creates no file.
+- A start that fails for want of a terminal, or of room on the disk, creates no file.
 - When saves happen, and that they don't overwrite someone else's changes. The tests include power
   cuts, a full disk, two copies of the program on one file, and a file that's removed or replaced.
+  The built program's terminal is closed while its work is unsaved.
 
 Positions, spellings and that a class isn't empty are checked at run time. If a key ever runs into
 such a check, its edit is undone.

@@ -1,5 +1,8 @@
 # Reviews
 
+Since these reviews, cases 1 and 2 of the first have been mended, and so have cases 1, 2 and 4 of the
+second, with the link and the named pipe of its case 6.
+
 ## 2027-01-08, of 5e65e9f
 
 **No bug found.** All of this was tried in the built program, at 80 by 24:

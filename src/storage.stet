@@ -29,7 +29,8 @@ pub fn check_folder(file: cli.File) {
   _ = io.stat("{file.setting().parent_folder()}") else fail io.error(file.path(), :missing)
 }
 
-// Reads the file. If it's missing, the first save creates it, and only then can a lesson be begun.
+// Reads the file, or leaves a missing one for the first save to create. A lesson can only be begun
+// in a new file.
 pub fn open(take path: Path, lesson: Lesson?) -> (Storage, Workbench) {
   // **Opening creates nothing,** since the program may yet fail to start.
   claim never uses files except [files.read]
