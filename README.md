@@ -27,21 +27,16 @@ It's laid out for a terminal of at least 80 by 24. `?` lists all of the keys.
 | `r` | Repeat a sound or marker, and pick up the copy |
 | `m`, `x` | Close a row with a marker, or remove what's at the cursor |
 | `n`, `p` | Show the next or the previous class |
-| `y` | Open or close the page Why |
+| `y` | Open the page Why. `y` or Esc closes it |
 | `h` | Write a handout to print |
 | `u`, `U`, `q` | Undo, redo and quit |
-
-A key pressed with Alt does nothing. A terminal can't tell Alt from Esc followed instantly by a key, so
-that counts as Alt. The one exception is Esc twice, which is how Alt-Esc arrives, and which works as Esc.
 
 Sounds can be in any script that your terminal draws, with spaces between them. On a plain keyboard,
 type `.r` for ṛ (and so ḷ, ṭ, ḍ, ṇ, ṣ, ṃ and ḥ), `"n` for ṅ, `"s` for ś, `~n` for ñ and `=a` for ā.
 
 The page Why shows how many sounds the order saves, whether the classes force a repeat and which of
 them do, a verdict on your repeats, and which classes need each marker and each copy of a repeated
-sound. ↑ and ↓ scroll it and choose an item, and Enter goes to that item in the rows. The program
-doesn't search for the fewest repeats. It knows only whether one is needed, so with two or more it may
-say just that fewer may be possible.
+sound. ↑ and ↓ scroll it and choose an item, and Enter goes to that item in the rows.
 
 The file is saved as you work. It's JSON, with the rows, the count of repeats, the classes that force
 one, the spare items, and each class with its abbreviations and their readings. To set an exercise,
@@ -54,9 +49,29 @@ other. It's printed only if that can't be written either.
 
 The handout is plain text, with the counts, the rows, and every reading of each class's names. It's
 written beside the file, so `mine.json` gives `mine.txt`, and replaces an empty file or an earlier
-handout without asking. A handout is known by its first line, the counts, so **notes that you add under
-that line are replaced with it.** If anything else has that name, such as an essay, saved work or a link
-that leads nowhere, no handout is written, and the screen says why. Rename that file first.
+handout without asking. If anything else has that name, such as an essay, saved work or a link that
+leads nowhere, no handout is written, and the screen says why. Rename that file first.
+
+## Limits
+
+- A handout is known by its first line, the counts, so **notes that you add under that line are
+  replaced with it.**
+- A title in a file may begin with spaces, and can then pass for a reading in the handout.
+- A key pressed with Alt does nothing. A terminal can't tell Alt from Esc followed instantly by a key, so
+  a key within 50 ms of Esc counts as Alt. The one exception is Esc twice, which is how Alt-Esc arrives,
+  and which works as Esc.
+- The help covers most of the warning of a changed file. Under the page Why the warning can be read, but
+  the page's hints are hidden. `W` does nothing until the help or the page is closed.
+- Names that are merely spelled alike aren't flagged. The sounds *h* and *ha* both make *haL*, but those
+  are two names, each with only its own readings.
+- The list of classes cuts off the names and intruders that don't fit, which can hide that a name has
+  two readings. The class's own pane has them all. A spelling that's wider than the rows' pane is cut off
+  there, and `e` shows all of it.
+- The program doesn't search for the fewest repeats. It knows only whether one is needed, so with two or
+  more it may say just that fewer may be possible.
+- You can make any number of repeats, but hundreds are slow, since n copies each of a sound and its
+  marker have n × n readings. An edit or the page Why may then take over a second, and a changed file
+  over two seconds to be noticed.
 
 ## What's proved
 
