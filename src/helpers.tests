@@ -3,6 +3,8 @@ import ./arrangement { Item }
 import ./symbol { Symbol }
 import ./workbench { Class, Workbench }
 
+pub const three_rows = "a i u [Ṇ] ṛ ḷ e [K] o [C]"
+
 // Reads an arrangement such as "a i u [Ṇ] e o [Ṅ]".
 pub fn items_from(text: Str) -> List<Item> {
   text.words().map(word => {

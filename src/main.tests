@@ -9,7 +9,7 @@ import server/scenarios {
   start_command, wait, write_file,
 }
 import ./handout
-import ./helpers { work_from, written }
+import ./helpers { three_rows, work_from, written }
 
 const begun = `{"rows":[{"sounds":"a i"}],"classes":[{"sounds":"a"}]}`
 const changed_warning = "Not saved: something else changed the file"
@@ -509,9 +509,7 @@ test "work that's kept in a .txt file isn't replaced by a handout" with scenario
   })
 }
 
-const first_rows = "a i u [Ṇ] ṛ ḷ e [K] o [C]"
-
-fn mine() -> Text { document.encode(work_from(first_rows, "a i u")) }
+fn mine() -> Text { document.encode(work_from(three_rows, "a i u")) }
 
 fn with_mine(scene: fn()) {
   scenarios.run(main, autostart: false, files: [("mine.json", mine())], scene)
@@ -552,6 +550,22 @@ test "h replaces an empty file or a handout, also through a link, which stays" w
   })
 }
 
+test "names that are spelled alike each have one reading, on the screen and in the handout"
+    with scenarios {
+  with_mine(() => {
+    write_file("mine.json", document.encode(work_from("ha u h [L]", "h; ha u h")))
+    app = launch("mine.json")
+    for (keys, reading) in [("", "✓ h in row 1"), ("n", "✓ ha in row 1")] {
+      press(app, keys, reading)
+      expect screen(app).contains("2 of 2 named") and not screen(app).contains("ways")
+    }
+
+    press(app, "h", "Handout written")
+    expect read_file("mine.txt") is some(text)
+      and text.ends_with("\nh\n  haL = h\nha u h\n  haL = ha u h\n")
+  })
+}
+
 fn other_work() -> Text { document.encode(work_from("p t [K]", "p t")) }
 
 fn launch_and_edit(keys: Str) -> HostProcess {
@@ -562,7 +576,7 @@ fn launch_and_edit(keys: Str) -> HostProcess {
 }
 
 test "edited work's file is replaced, and the screen warns with no key pressed" with scenarios {
-  (keys, rows) = each(("m", "a [Ṅ] i u [Ṇ] ṛ ḷ e [K] o [C]"), ("mu", first_rows))
+  (keys, rows) = each(("m", "a [Ṅ] i u [Ṇ] ṛ ḷ e [K] o [C]"), ("mu", three_rows))
   with_mine(() => {
     app = launch_and_edit(keys)
     write_file("mine.json", other_work())
@@ -571,6 +585,26 @@ test "edited work's file is replaced, and the screen warns with no key pressed" 
 
     app.type_text("W")
     expect quit(app) == 0 and saved_rows("mine.json") == rows and all_files().size == 1
+  })
+}
+
+test "W does nothing until the help or the page Why is closed" with scenarios {
+  opening = each("?", "y")
+  with_mine(() => {
+    app = launch_and_edit("m{opening}")
+    write_file("mine.json", other_work())
+    wait(2s)
+    app.type_text("W")
+    wait(1s)
+    expect read_file("mine.json") == other_work()
+
+    app.type_text("\x1b")
+    wait(1s)
+    expect screen(app).contains(changed_warning) and read_file("mine.json") == other_work()
+
+    app.type_text("W")
+    expect becomes_true(2s, () => not screen(app).contains("Not saved"))
+    expect saved_rows("mine.json") == "a [Ṅ] i u [Ṇ] ṛ ḷ e [K] o [C]"
   })
 }
 
@@ -642,7 +676,17 @@ test "Alt keys do nothing in a form or the rows, and Esc alone closes a form" wi
     app.type_text("\x1b")
     expect becomes_true(2s, () => not screen(app).contains("New class")) and quit(app) == 0
     expect read_file("mine.json")
-      == document.encode(work_from("{first_rows} k kh g", "a i u; k kh g"))
+      == document.encode(work_from("{three_rows} k kh g", "a i u; k kh g"))
+  })
+}
+
+test "Alt-Esc arrives as Esc twice, and closes a form" with scenarios {
+  with_mine(() => {
+    app = launch("mine.json")
+    press(app, "cp", "New class")
+    app.type_text("\x1b\x1b")
+    expect becomes_true(2s, () => not screen(app).contains("New class"))
+    expect quit(app) == 0 and read_file("mine.json") == mine()
   })
 }
 

@@ -1,7 +1,7 @@
 // A Session runs the view with no terminal.
 import extra/tui
 import ./arrangement { Item }
-import ./helpers { Letter, SmallItem, work_from, written }
+import ./helpers { Letter, SmallItem, three_rows, work_from, written }
 import ./lessons { Lesson }
 import ./model
 import ./naming { Members }
@@ -16,6 +16,7 @@ const left = "\x1b[D"
 const home = "\x1b[H"
 const end = "\x1b[F"
 const escape = "\x1b"
+const delete = "\x1b[3~"
 
 type Student { app: App, session: ui.Session }
 
@@ -57,13 +58,37 @@ test "keys put back, remove, move rows, undo and redo" {
 }
 
 test "a carried sound keeps its place from row to row, or is last in a short one" {
-  rows = "a i u [Ṇ] ṛ ḷ e [K] o [C]"
-  var student = Student(work_from(rows, "a i u"))
+  var student = Student(work_from(three_rows, "a i u"))
   expect student.rows_after(" {down}") == "i u [Ṇ] a ṛ ḷ e [K] o [C]"
-  expect student.rows_after(up) == rows
+  expect student.rows_after(up) == three_rows
   expect student.rows_after(" {right}{right} {down}") == "a i [Ṇ] ṛ ḷ u e [K] o [C]"
   expect student.rows_after(down) == "a i [Ṇ] ṛ ḷ e [K] o u [C]"
   expect student.rows_after(down) == "a i [Ṇ] ṛ ḷ e [K] o [C] u"
+}
+
+test "a marker is carried down and up, and Esc puts it back" {
+  var student = Student(work_from(three_rows, "a i u"))
+  expect student.rows_after("{end} {down}") == "a i u ṛ ḷ e [K] [Ṇ] o [C]"
+  expect student.rows_after(up) == "[Ṇ] a i u ṛ ḷ e [K] o [C]"
+  expect student.rows_after(escape) == three_rows
+}
+
+test "adding a marker ends a carry, and each is a step to undo" {
+  var student = Student(work_from(three_rows, "a i u"))
+  expect student.rows_after(" {right}m") == "i a [Ṅ] u [Ṇ] ṛ ḷ e [K] o [C]"
+  expect not student.press("").contains("Carrying")
+  expect student.rows_after("u") == "i a u [Ṇ] ṛ ḷ e [K] o [C]"
+  expect student.rows_after("u") == three_rows
+}
+
+test "Enter and Delete act on an item in the rows, and on a class in their list" {
+  var student = Student(work_from(three_rows, "a i u"))
+  expect student.press("\r").contains("Carrying a")
+  expect student.rows_after("{right}\r{delete}") == "i u [Ṇ] ṛ ḷ e [K] o [C]"
+  expect student.press("\t\r").contains("Change the class")
+  _ = student.press(escape)
+  expect student.press(delete).contains("0 of 0 named")
+  expect student.rows_after("") == "i u [Ṇ] ṛ ḷ e [K] o [C]"
 }
 
 // Reports whether the screen has these texts, in this order.
@@ -308,6 +333,17 @@ test "it's the selected class that's changed or removed" {
 test "sounds are added, and sounds and markers are respelled" {
   var student = Student(Workbench([], []))
   expect student.rows_after("sअ k\reh\rme{clear_line}ण्\r") == "अ kh [ण्]"
+}
+
+test "respelling a repeated sound changes just that copy, and no class" {
+  bench = work_from("h y [K] s h [L]", "h y; s h")
+  var student = Student(bench)
+  expect student.press("").contains("2 of 2 named   1 repeat ")
+  expect student.rows_after("e{clear_line}H\r") == "H y [K] s h [L]"
+  expect student.app.editor.bench.classes == bench.classes
+
+  screen = student.press("")
+  expect screen.contains("1 of 2 named   0 repeats") and details_in(screen).has("Intruding: s")
 }
 
 test "giving a class a title doesn't change a sound that a file spells as .r" {
