@@ -5,6 +5,7 @@ import ./editor { Editor }
 import ./forms { Form }
 import ./help
 import ./rows_view
+import ./saving { Saver }
 import ./styles
 import ./why_view { Page }
 import ./workbench { Workbench }
@@ -140,4 +141,26 @@ fn details_panel(editor: Editor) {
       class_view.details(editor.bench.items, class, editor.bench.verdicts[editor.selected])
     })
   })
+}
+
+pub fn autosave(edit saver: Saver, editor: Editor) {
+  if ui.every("save", saving.interval) { saver.save(editor) }
+
+  // Ctrl-Z stops that timer along with the program. The key still goes on to suspend it.
+  ui.intercept_keys(event => {
+    if event is :key(:char('z'), :ctrl) { saver.save(editor) }
+    false
+  })
+
+  match saver.status {
+    :saved => {}
+    :failed(reason) => ui.text("Not saved: {reason}", style: styles.problem)
+    :changed_elsewhere => {
+      ui.text(
+        "Not saved: something else changed the file. W overwrites it. To keep both, rename it.",
+        style: styles.problem,
+      )
+      if ui.is_pressed(:char('W')) { saver.save(editor, overwrites: true) }
+    }
+  }
 }
