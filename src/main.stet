@@ -6,14 +6,12 @@ import io
 import screen_io { ScreenIo }
 import terminal
 import extra/term_ui as ui
-import extra/tui { Style }
 import ./document
 import ./editor { Editor }
 import ./lessons { Lesson }
 import ./saving { Saver }
 import ./storage { Storage }
-import ./styles
-import ./view { App }
+import ./view { App, State }
 
 // The limits have to allow any file, so this rules out any other way to write one.
 claim never uses files except [files.read, Storage.save, Storage.save_beside, Storage.write_handout]
@@ -30,54 +28,13 @@ Options is cli.Cli { file as "FILE", lesson as "--lesson" }
 // takes seconds to save, and at the end that's tried in its own file and then beside it.
 const time_to_stop = 20s
 
-data Notice { text: Text, style: Style }
-
-type State {
-  app: App,
-  saver: Saver,
-  // It's none if the work's file has a name that can't be given another ending.
-  handout_path: Path?,
-  notice: Notice? = none,
-}
-
-fn State.write_handout(self) -> Notice {
-  path = @handout_path else return not_written("there's no name for it")
-  @saver.storage.write_handout(path, @app.editor.bench.value) catch e {
-    return not_written(match e {
-      storage.KeptForWork(_) => "it would replace the saved work in {path.display()}"
-      storage.NotHandout(_) => "{path.display()} has something other than a handout in it"
-      storage.BrokenLink(_) => "{path.display()} is a link that leads nowhere"
-      io.Error(reason) => reason.unquoted()
-    })
-  }
-
-  Notice { text: "Handout written to {path.display()}", style: styles.named }
-}
-
-fn not_written(reason: Str) -> Notice {
-  Notice { text: "Handout not written: {reason}", style: styles.problem }
-}
-
-// What came of h is shown until the next key, whoever takes that.
-fn handout_key(edit state: State) {
-  ui.intercept_keys(_ => {
-    state.notice = none
-    false
-  })
-
-  if ui.is_pressed(:char('h')) { state.notice = state.write_handout() }
-  if state.notice is some(notice) { ui.text(notice.text, style: notice.style) }
-}
-
 // Takes over the terminal, runs the view until it ends, and then puts the terminal back.
 fn run_on_screen(edit state: State) -> ui.Ending {
   (ending, received) = terminal.full_screen(time_to_stop, screen => {
     state.saver.save_at_start(state.app.editor)
     with ScreenIo = screen.io() {
       ui.run(edit state, (edit draft, edit provider) => with ui.View = edit provider {
-        view.show(edit draft.app)
-        view.autosave(edit draft.saver, draft.app.editor)
-        handout_key(edit draft)
+        view.show(edit draft)
       })
     }
   })
@@ -103,13 +60,12 @@ fn main() -> u8 {
     return io.report(1, "sounds: {reason}")
   }
 
-  handout_path: Path? = if options.file.setting().with_extension("txt") is some(name) {
-    "{name}"
-  } else {
-    none
+  var state = State {
+    app: App { editor: Editor(bench) },
+    saver: Saver(opened),
+    handout_path: storage.handout_path(options.file),
   }
 
-  var state = State { app: App { editor: Editor(bench) }, saver: Saver(opened), handout_path }
   exit_code: u8 = match run_on_screen(edit state) {
     :quit => 0
     :interrupted => 130  // as a shell reports Ctrl-C

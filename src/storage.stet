@@ -1,5 +1,5 @@
-// Keeps a workbench in its file, without overwriting what someone else has put there, and writes
-// its handout.
+// Keeps a workbench in its file, without overwriting what someone else has put there. It also names
+// and writes the files that go beside that one, which are the handout and any unsaved work.
 import cli
 import file_details
 import io
@@ -108,6 +108,12 @@ pub fn Storage.save_beside(self, bench: Workbench) -> Path {
     io.save_new(path, contents, wait: 1s) catch io.Error { reason: :exists, .. } { continue }
     return path
   }
+}
+
+// Returns none if the work's file has a name that can't be given another ending.
+pub fn handout_path(file: cli.File) -> Path? {
+  name = try file.setting().with_extension("txt")
+  "{name}"
 }
 
 // Writes the handout, if that name is free or leads to an empty file or an earlier handout.

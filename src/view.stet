@@ -3,6 +3,7 @@ import extra/term_ui as ui
 import ./class_view
 import ./editor { Editor }
 import ./forms { Form }
+import ./handout_file
 import ./help
 import ./rows_view
 import ./saving { Saver }
@@ -16,9 +17,23 @@ const welcome = """
   Then order them, and press m to close a row with a marker.
   """
 
+pub data State {
+  app: App,
+  saver: Saver,
+  handout_path: Path?,
+  handout_report: handout_file.Report? = none,
+}
+
+// The part of the state that has nothing to do with files.
 pub data App { editor: Editor, form: Form? = none, shows_help: Bool = false, why: Page? = none }
 
-pub fn show(edit app: App) {
+pub fn show(edit state: State) {
+  show_app(edit state.app)
+  saving_line(edit state.saver, state.app.editor)
+  handout_line(edit state)
+}
+
+fn show_app(edit app: App) {
   // A key with Alt does nothing. This comes first, since a text input has Alt keys of its own.
   ui.intercept_keys(event => event is :key(_, mods) and mods.has_alt)
 
@@ -143,7 +158,8 @@ fn details_panel(editor: Editor) {
   })
 }
 
-pub fn autosave(edit saver: Saver, editor: Editor) {
+// Saves on a timer, at Ctrl-Z and at W, and shows a line for as long as saves fail.
+fn saving_line(edit saver: Saver, editor: Editor) {
   if ui.every("save", saving.interval) { saver.save(editor) }
 
   // Ctrl-Z stops that timer along with the program. The key still goes on to suspend it.
@@ -163,4 +179,20 @@ pub fn autosave(edit saver: Saver, editor: Editor) {
       if ui.is_pressed(:char('W')) { saver.save(editor, overwrites: true) }
     }
   }
+}
+
+// Writes the handout at h, and shows what came of that until the next key, whoever takes it.
+fn handout_line(edit state: State) {
+  ui.intercept_keys(_ => {
+    state.handout_report = none
+    false
+  })
+
+  if ui.is_pressed(:char('h')) {
+    state.handout_report =
+      handout_file.write(state.saver.storage, state.handout_path, state.app.editor.bench.value)
+  }
+
+  report = state.handout_report else return
+  ui.text(report.message, style: if report.is_written { styles.named } else { styles.problem })
 }

@@ -29,7 +29,7 @@ fn Student.press(edit self, keys: Str) -> Text { @frame_after(keys).text() }
 
 fn Student.frame_after(edit self, keys: Str) -> tui.Frame {
   @session.send_keys(keys)
-  @session.render((edit provider) => with ui.View = edit provider { show(edit @app) })
+  @session.render((edit provider) => with ui.View = edit provider { show_app(edit @app) })
 }
 
 fn Student.rows_after(edit self, keys: Str) -> Text {
