@@ -3,82 +3,55 @@ import file_details
 import sockets { FakeSignals }
 import system { FakeDisk, FakeEnv, FakeLog, FakeStdin, FakeStdout }
 import unix { FakeTerminal }
-import extra/tui
 import server/scenarios {
   HostProcess, becomes_true, main_host, read_file, remove_file, run_command, set_disk_fault,
   start_command, wait, write_file,
 }
 import ./handout
-import ./helpers { three_rows, work_from, written }
+import ./helpers { three_rows, work_from }
+import ./keyboard {
+  backspace, clear_line, ctrl_c, ctrl_z, delete, down, end, escape, left, right, up, with_alt,
+}
+import ./scenes {
+  all_files, begun, file_from, launch, launch_and_edit, press, quit, saved_rows, screen,
+  three_row_work, with_work,
+}
 
-const begun = `{"rows":[{"sounds":"a i"}],"classes":[{"sounds":"a"}]}`
 const changed_warning = "Not saved: something else changed the file"
 
-fn with_work(scene: fn()) {
-  scenarios.run(main, autostart: false, files: [("work.json", begun)], scene)
-}
-
-fn screen(app: HostProcess, columns: Int = 80, rows: Int = 24) -> Text {
-  var pane = tui.Pane.new(columns, rows, 0)
-  _ = pane.push(app.terminal_output().bytes)
-  pane.frame(0).text()
-}
-
-// Types the keys, and waits for the screen to show the text.
-fn press(app: HostProcess, keys: Str, expected: Str) {
-  app.type_text(keys)
-  expect becomes_true(2s, () => screen(app).contains(expected))
-}
-
-fn launch(arguments: Str = "work.json") -> HostProcess {
-  app = start_command(arguments, has_terminal: true)
-  press(app, "", "Sounds in a Row")
-  app
-}
-
-fn quit(app: HostProcess) -> Int? {
-  app.type_text("q")
-  app.wait_for_exit(5s)
-}
-
-fn saved_rows(path: Str = "work.json") -> Text {
-  written(document.decode(read_file(path) else panic("the file is gone")).items)
-}
-
 test "a lesson is begun, saved and taken up again" with scenarios {
-  with_work(() => {
+  with_work(begun, () => {
     app = launch("new.json --lesson vowels")
-    app.type_text("\x1b[Fm")
+    app.type_text("{end}m")
     expect quit(app) == 0 and saved_rows("new.json") == "a i u ṛ ḷ e ai o au [Ṇ]"
     press(launch("new.json"), "", "3 of 9 named")
   })
 }
 
 test "looking at a file doesn't change it" with scenarios {
-  with_work(() => {
+  with_work(begun, () => {
     app = launch()
-    press(app, "\x1b[C ", "Carrying i")
+    press(app, "{right} ", "Carrying i")
     wait(1s)
-    expect quit(app) == 0 and read_file("work.json") == begun
+    expect quit(app) == 0 and read_file("mine.json") == begun
   })
 }
 
 test "reading the page Why doesn't change a file, whatever that says of the group" with scenarios {
   rows = `"rows":[{"sounds":"a i","marker":"K"},{"sounds":"u a","marker":"L"}]`
   contents = `{"forcing_classes":[1,2],` + rows + `,"classes":[{"sounds":"a i"},{"sounds":"u a"}]}`
-  with_work(() => {
-    write_file("work.json", contents)
+  with_work(contents, () => {
     app = launch()
     press(app, "y", "It can be done with no repeat")
     expect screen(app).contains("No repeat is needed")
     wait(1s)
     press(app, "yu", "y why")
-    expect quit(app) == 0 and read_file("work.json") == contents
+    expect quit(app) == 0 and read_file("mine.json") == contents
   })
 }
 
 test "a save that fails is reported while the page Why is open" with scenarios {
-  with_work(() => {
+  with_work(begun, () => {
     app = launch()
     set_disk_fault(:full)
     press(app, "my", "Not saved")
@@ -87,26 +60,26 @@ test "a save that fails is reported while the page Why is open" with scenarios {
 }
 
 test "a class's sounds come back in the order that they were last given" with scenarios {
-  with_work(() => {
+  with_work(begun, () => {
     app = launch()
     press(app, "\te i\r", "Wanted: a i")
     wait(1s)
-    press(app, "e\x15i a\r", "Wanted: i a")
+    press(app, "e{clear_line}i a\r", "Wanted: i a")
     expect quit(app) == 0
     press(launch(), "", "Wanted: i a")
   })
 }
 
 test "the last edit survives Ctrl-C" with scenarios {
-  with_work(() => {
+  with_work(begun, () => {
     app = launch()
-    app.type_text("m\x03")
+    app.type_text("m{ctrl_c}")
     expect app.wait_for_exit(5s) == 130 and saved_rows() == "a [Ṇ] i"
   })
 }
 
 test "the last edit survives a signal" with scenarios {
-  with_work(() => {
+  with_work(begun, () => {
     app = launch()
     press(app, "m", "1 marker")
     app.signal(each(:term, :hup))
@@ -115,8 +88,8 @@ test "the last edit survives a signal" with scenarios {
 }
 
 test "the last edit is saved before Ctrl-Z stops the program" with scenarios {
-  with_work(() => {
-    launch().type_text("m\x1a")
+  with_work(begun, () => {
+    launch().type_text("m{ctrl_z}")
     wait(100ms)
     expect saved_rows() == "a [Ṇ] i"
   })
@@ -125,7 +98,7 @@ test "the last edit is saved before Ctrl-Z stops the program" with scenarios {
 test "an edit is soon saved, whatever is opened or pressed after it" with scenarios {
   opening = each("", "c", "?", "y", " ")
   control = Char(u8(each(0..27)))
-  with_work(() => {
+  with_work(begun, () => {
     launch().type_text("m{opening}{control}")
     wait(300ms)
     expect saved_rows() == "a [Ṇ] i"
@@ -133,7 +106,7 @@ test "an edit is soon saved, whatever is opened or pressed after it" with scenar
 }
 
 test "an edit survives a power cut a second later" with scenarios {
-  with_work(() => {
+  with_work(begun, () => {
     press(launch(), "m", "1 marker")
     wait(1s)
     scenarios.power_loss()
@@ -142,7 +115,7 @@ test "an edit survives a power cut a second later" with scenarios {
 }
 
 fn edit_with_faults(replay: Str) {
-  with_work(() => {
+  with_work(begun, () => {
     app = launch()
     exit_code = simulate(replay: replay, () => {
       app.type_text("m")
@@ -164,7 +137,7 @@ test "an interrupted save isn't mistaken for someone else's" with scenarios {
 }
 
 test "a full disk is reported, and the save is tried again" with scenarios {
-  with_work(() => {
+  with_work(begun, () => {
     app = launch()
     set_disk_fault(:full)
     press(app, "m", "Not saved")
@@ -176,7 +149,7 @@ test "a full disk is reported, and the save is tried again" with scenarios {
 
 test "of two copies that edit at once, one saves and the other keeps its work beside"
     with scenarios {
-  with_work(() => {
+  with_work(begun, () => {
     (marking, removing) = (launch(), launch())
     simulate(only: [], () => {
       marking.type_text("mq")
@@ -188,46 +161,46 @@ test "of two copies that edit at once, one saves and the other keeps its work be
     (winner, loser) = if marking_won { (marking, removing) } else { (removing, marking) }
     expect winner.exit_code() == 0 and loser.exit_code() == 1
     expect saved_rows() == if marking_won { "a [Ṇ] i" } else { "i" }
-    expect saved_rows("work.json.unsaved1") == if marking_won { "i" } else { "a [Ṇ] i" }
+    expect saved_rows("mine.json.unsaved1") == if marking_won { "i" } else { "a [Ṇ] i" }
   })
 }
 
 test "a file that was changed elsewhere is kept, until W is pressed or it's moved" with scenarios {
-  with_work(() => {
+  with_work(begun, () => {
     app = launch()
-    write_file("work.json", "theirs")
+    write_file("mine.json", "theirs")
     press(app, "m", "something else changed the file")
-    expect read_file("work.json") == "theirs"
+    expect read_file("mine.json") == "theirs"
 
-    if each(true, false) { app.type_text("W") } else { remove_file("work.json") }
+    if each(true, false) { app.type_text("W") } else { remove_file("mine.json") }
     expect quit(app) == 0 and saved_rows() == "a [Ṇ] i"
   })
 }
 
 test "no key but W overwrites a file that was changed elsewhere" with scenarios {
   key = Char(u8(each(0..128)))
-  with_work(() => {
+  with_work(begun, () => {
     app = launch()
-    write_file("work.json", "theirs")
+    write_file("mine.json", "theirs")
     press(app, "m", "something else changed the file")
     app.type_text("{key}")
     wait(300ms)
-    expect (read_file("work.json") == "theirs") == (key != 'W')
+    expect (read_file("mine.json") == "theirs") == (key != 'W')
   })
 }
 
 test "saved work that's then removed or overwritten isn't lost on the way out" with scenarios {
-  with_work(() => {
+  with_work(begun, () => {
     app = launch()
     press(app, "m", "1 marker")
     wait(1s)
     if each(true, false) {
-      remove_file("work.json")
+      remove_file("mine.json")
       expect quit(app) == 0 and saved_rows() == "a [Ṇ] i"
     } else {
-      write_file("work.json", begun)
-      expect quit(app) == 1 and saved_rows("work.json.unsaved1") == "a [Ṇ] i"
-      expect read_file("work.json") == begun
+      write_file("mine.json", begun)
+      expect quit(app) == 1 and saved_rows("mine.json.unsaved1") == "a [Ṇ] i"
+      expect read_file("mine.json") == begun
     }
   })
 }
@@ -254,7 +227,7 @@ table Leaving   | exit_code: Int {
 fn leave(app: HostProcess, leaving: Leaving) -> Int? {
   match leaving {
     :quit => app.type_text("q")
-    :ctrl_c => app.type_text("\x03")
+    :ctrl_c => app.type_text(ctrl_c)
     :input_ended => app.close_input()
     :window_closed => app.signal(:hup)
     :terminated => app.signal(:term)
@@ -267,7 +240,7 @@ test "whatever becomes of the file, edits end up in it or beside it, and others'
   happenings: Happenings,
   leaving: Leaving,
 ) with scenarios {
-  with_work(() => {
+  with_work(begun, () => {
     app = launch()
     var markers = 0, taken = 0, is_edited = false, is_theirs = false, is_gone = false
     for happening in happenings {
@@ -282,8 +255,8 @@ test "whatever becomes of the file, edits end up in it or beside it, and others'
         }
         :carry_and_put_back => {
           is_edited = true
-          press(app, " \x1b[C", "Carrying")
-          press(app, "\x1b", "pick up")
+          press(app, " {right}", "Carrying")
+          press(app, escape, "pick up")
         }
         :pause => {
           wait(2s)
@@ -291,16 +264,16 @@ test "whatever becomes of the file, edits end up in it or beside it, and others'
           if is_edited and not is_theirs { expect saved_rows().count("[") == markers }
         }
         :file_removed => {
-          if read_file("work.json") is not none { remove_file("work.json") }
+          if read_file("mine.json") is not none { remove_file("mine.json") }
           (is_theirs, is_gone) = (false, true)
         }
         :file_replaced => {
-          write_file("work.json", "theirs")
+          write_file("mine.json", "theirs")
           (is_theirs, is_gone) = (true, false)
         }
         :name_taken => {
           taken += 1
-          write_file("work.json.unsaved{taken}", "keep")
+          write_file("mine.json.unsaved{taken}", "keep")
         }
       }
     }
@@ -309,40 +282,40 @@ test "whatever becomes of the file, edits end up in it or beside it, and others'
     is_signal = leaving is :window_closed | :terminated
     expect leave(app, leaving) == if is_unsaved and not is_signal { 1 } else { leaving.exit_code }
 
-    for number in 1..=taken { expect read_file("work.json.unsaved{number}") == "keep" }
-    beside = "work.json.unsaved{taken + 1}"
+    for number in 1..=taken { expect read_file("mine.json.unsaved{number}") == "keep" }
+    beside = "mine.json.unsaved{taken + 1}"
     expect (read_file(beside) is not none) == is_unsaved
     if is_unsaved { expect saved_rows(beside).count("[") == markers }
     expect not app.terminal_output().contains(`"rows"`)
 
     if is_theirs {
-      expect read_file("work.json") == "theirs"
+      expect read_file("mine.json") == "theirs"
     } else if is_edited {
       expect saved_rows().count("[") == markers
     } else {
-      expect read_file("work.json") == if is_gone { none } else { begun }
+      expect read_file("mine.json") == if is_gone { none } else { begun }
     }
   })
 }
 
 test "it doesn't start on a damaged file, or put a lesson over work" with scenarios {
-  with_work(() => {
+  with_work(begun, () => {
     write_file("damaged.json", "[")
     (arguments, message) = each(
       ("damaged.json", "can't read that file"),
-      ("work.json --lesson panini", "already exists"),
-      ("nowhere/work.json", "no such file"),
-      ("work.json", "can't use the terminal"),
+      ("mine.json --lesson panini", "already exists"),
+      ("nowhere/mine.json", "no such file"),
+      ("mine.json", "can't use the terminal"),
     )
 
     result = run_command(arguments)
     expect result.exit_code == 1 and result.stderr.contains(message)
-    expect read_file("work.json") == begun and read_file("damaged.json") == "["
+    expect read_file("mine.json") == begun and read_file("damaged.json") == "["
   })
 }
 
 test "the terminal is put back after q, and after SIGTERM"
-    with Env = FakeEnv { vars: Map(), arguments: ["work.json"] },
+    with Env = FakeEnv { vars: Map(), arguments: ["mine.json"] },
       Fs, Disk, FileInfo, FileControl = FakeDisk.new(),
       Log = FakeLog.new(),
       Signals = FakeSignals.new(),
@@ -370,9 +343,8 @@ const vowels_work = """
 fn handout_of(work: Str) -> Text { handout.text_of(document.decode(work)) }
 
 test "h writes the handout and says so, and there's nothing to undo" with scenarios {
-  with_work(() => {
-    write_file("mine.json", vowels_work)
-    app = launch("mine.json")
+  with_work(vowels_work, () => {
+    app = launch()
     before = screen(app)
     press(app, "h", "Handout written to mine.txt")
     expect read_file("mine.txt") == handout_of(vowels_work)
@@ -385,11 +357,10 @@ test "h writes the handout and says so, and there's nothing to undo" with scenar
 }
 
 test "a carried sound is written where it is, and the carry goes on" with scenarios {
-  with_work(() => {
-    write_file("mine.json", vowels_work)
-    app = launch("mine.json")
-    press(app, "h\x1b[C \x1b[Dh", "Carrying i")
-    press(app, "\x1b", "a i u [Ṇ]")
+  with_work(vowels_work, () => {
+    app = launch()
+    press(app, "h{right} {left}h", "Carrying i")
+    press(app, escape, "a i u [Ṇ]")
     expect quit(app) == 0 and read_file("mine.txt") == """
       2 of 3 named, 0 repeats, 2 markers
 
@@ -405,17 +376,16 @@ test "a carried sound is written where it is, and the carry goes on" with scenar
 
       """
 
-    press(launch("mine.json"), "h", "Handout written")
+    press(launch(), "h", "Handout written")
     expect read_file("mine.txt") == handout_of(vowels_work)
   })
 }
 
 test "the handout is the same from any pane, cursor and selected class" with scenarios {
-  work = document.encode(work_from("h y [K] [L] s h [L] e", "h y; s h"))
-  keys = each("", "\x1b[B\x1b[B", "n") + "\t".repeat(each(0..3))
-  with_work(() => {
-    write_file("mine.json", work)
-    press(launch("mine.json"), "{keys}h", "Handout written")
+  work = file_from("h y [K] [L] s h [L] e", "h y; s h")
+  keys = each("", "{down}{down}", "n") + "\t".repeat(each(0..3))
+  with_work(work, () => {
+    press(launch(), "{keys}h", "Handout written")
     expect read_file("mine.txt") == handout_of(work)
   })
 }
@@ -428,7 +398,7 @@ test "the handout is beside the work's file, with just the last ending changed" 
     ("term.1/week", "term.1/week.txt"),
   )
 
-  with_work(() => {
+  with_work(begun, () => {
     write_file("term.1/other", "")
     press(launch(file), "h", "Handout written to {expected}")
     expect read_file(expected) == "0 of 0 named, 0 repeats, 0 markers\n"
@@ -437,7 +407,7 @@ test "the handout is beside the work's file, with just the last ending changed" 
 
 test "Pāṇini's handout is the same on a screen of any size" with scenarios {
   (columns, rows) = each((80, 24), (200, 60))
-  with_work(() => {
+  with_work(begun, () => {
     write_file("term/other", "")
     app = launch("term/week.2.json --lesson panini")
     app.resize(columns, rows)
@@ -449,8 +419,8 @@ test "Pāṇini's handout is the same on a screen of any size" with scenarios {
 }
 
 test "word of the handout lasts until the next key, whichever that is" with scenarios {
-  key = each("z", "\t", "\x1b", "\x1b[C", "m", "c", "y", "?")
-  with_work(() => {
+  key = each("z", "\t", escape, right, "m", "c", "y", "?")
+  with_work(begun, () => {
     app = launch()
     press(app, "h", "Handout written")
     wait(10s)
@@ -462,18 +432,18 @@ test "word of the handout lasts until the next key, whichever that is" with scen
 }
 
 test "in a form h is a sound, and it writes nothing behind the help or Why" with scenarios {
-  with_work(() => {
+  with_work(begun, () => {
     app = launch()
     app.type_text("?h?yhych y\r")
-    expect quit(app) == 0 and saved_rows() == "a i h y" and read_file("work.txt") is none
+    expect quit(app) == 0 and saved_rows() == "a i h y" and read_file("mine.txt") is none
   })
 }
 
 test "if the handout can't be written, the screen says why and the work goes on" with scenarios {
-  with_work(() => {
-    write_file("work.txt/inside", "")
+  with_work(begun, () => {
+    write_file("mine.txt/inside", "")
     app = launch()
-    press(app, "h", "Handout not written: work.txt: it's a folder")
+    press(app, "h", "Handout not written: mine.txt: it's a folder")
     press(app, "m", "1 marker")
     wait(1s)
     expect saved_rows() == "a [Ṇ] i" and quit(app) == 0
@@ -481,58 +451,50 @@ test "if the handout can't be written, the screen says why and the work goes on"
 }
 
 test "a full disk keeps the earlier handout, and both failures are shown" with scenarios {
-  with_work(() => {
-    write_file("work.txt", handout_of(begun))
+  with_work(begun, () => {
+    write_file("mine.txt", handout_of(begun))
     app = launch()
     set_disk_fault(:full)
     press(app, "m", "Not saved")
     press(app, "h", "Handout not written")
-    expect screen(app).contains("Not saved") and read_file("work.txt") == handout_of(begun)
+    expect screen(app).contains("Not saved") and read_file("mine.txt") == handout_of(begun)
   })
 }
 
 test "the handout has the rows on the screen, even if they can't be saved" with scenarios {
-  with_work(() => {
+  with_work(begun, () => {
     app = launch()
-    write_file("work.json", "theirs")
+    write_file("mine.json", "theirs")
     press(app, "mh", "Handout written")
-    expect read_file("work.txt") == handout.text_of(work_from("a [Ṇ] i", "a"))
+    expect read_file("mine.txt") == handout.text_of(work_from("a [Ṇ] i", "a"))
   })
 }
 
 test "work that's kept in a .txt file isn't replaced by a handout" with scenarios {
-  with_work(() => {
-    write_file("work.txt", begun)
-    app = launch(each("work.txt", "work.json"))
-    press(app, "h", "Handout not written: it would replace the saved work in work.txt")
-    expect quit(app) == 0 and read_file("work.txt") == begun
+  with_work(begun, () => {
+    write_file("mine.txt", begun)
+    app = launch(each("mine.txt", "mine.json"))
+    press(app, "h", "Handout not written: it would replace the saved work in mine.txt")
+    expect quit(app) == 0 and read_file("mine.txt") == begun
   })
 }
-
-fn mine() -> Text { document.encode(work_from(three_rows, "a i u")) }
-
-fn with_mine(scene: fn()) {
-  scenarios.run(main, autostart: false, files: [("mine.json", mine())], scene)
-}
-
-fn all_files() -> Map<Text, List<u8>> { main_host().edit_disk((edit disk) => copy disk.files) }
 
 fn link_handout_to(target: Path) {
   main_host().run_function(() => file_details.make_symlink(target, "mine.txt"))
 }
 
 test "h leaves alone an essay, damaged work, and a link to a thesis or to nothing" with scenarios {
-  with_mine(() => {
+  with_work(three_row_work, () => {
     write_file("thesis.tex", "my thesis\n")
     match each("essay", "damaged", "thesis", "nothing") {
       "essay" => write_file("mine.txt", "my essay\n")
-      "damaged" => write_file("mine.txt", mine() + ",")
+      "damaged" => write_file("mine.txt", three_row_work + ",")
       "thesis" => link_handout_to("thesis.tex")
       else => link_handout_to("gone.txt")
     }
 
     before = all_files()
-    app = launch("mine.json")
+    app = launch()
     press(app, "h", "Handout not written: mine.txt")
     expect quit(app) == 0 and all_files() == before
   })
@@ -541,20 +503,19 @@ test "h leaves alone an essay, damaged work, and a link to a thesis or to nothin
 test "h replaces an empty file or a handout, also through a link, which stays" with scenarios {
   earlier = each("", "41 of 41 named, 1 repeat, 14 markers\n\n1. a i u [Ṇ]\n")
   target = each("mine.txt", "linked.txt")
-  with_mine(() => {
+  with_work(three_row_work, () => {
     write_file(target, earlier)
     if target != "mine.txt" { link_handout_to("linked.txt") }
-    press(launch("mine.json"), "h", "Handout written to mine.txt")
-    expect read_file(target) == handout_of(mine()) and all_files().size == 2
-    expect handout_of(mine()).starts_with("1 of 1 named, 0 repeats, 3 markers\n")
+    press(launch(), "h", "Handout written to mine.txt")
+    expect read_file(target) == handout_of(three_row_work) and all_files().size == 2
+    expect handout_of(three_row_work).starts_with("1 of 1 named, 0 repeats, 3 markers\n")
   })
 }
 
 test "names that are spelled alike each have one reading, on the screen and in the handout"
     with scenarios {
-  with_mine(() => {
-    write_file("mine.json", document.encode(work_from("ha u h [L]", "h; ha u h")))
-    app = launch("mine.json")
+  with_work(file_from("ha u h [L]", "h; ha u h"), () => {
+    app = launch()
     for (keys, reading) in [("", "✓ h in row 1"), ("n", "✓ ha in row 1")] {
       press(app, keys, reading)
       expect screen(app).contains("2 of 2 named") and not screen(app).contains("ways")
@@ -566,18 +527,11 @@ test "names that are spelled alike each have one reading, on the screen and in t
   })
 }
 
-fn other_work() -> Text { document.encode(work_from("p t [K]", "p t")) }
-
-fn launch_and_edit(keys: Str) -> HostProcess {
-  app = launch("mine.json")
-  app.type_text(keys)
-  wait(1s)
-  app
-}
+fn other_work() -> Text { file_from("p t [K]", "p t") }
 
 test "edited work's file is replaced, and the screen warns with no key pressed" with scenarios {
   (keys, rows) = each(("m", "a [Ṅ] i u [Ṇ] ṛ ḷ e [K] o [C]"), ("mu", three_rows))
-  with_mine(() => {
+  with_work(three_row_work, () => {
     app = launch_and_edit(keys)
     write_file("mine.json", other_work())
     press(app, "", changed_warning)
@@ -590,7 +544,7 @@ test "edited work's file is replaced, and the screen warns with no key pressed" 
 
 test "W does nothing until the help or the page Why is closed" with scenarios {
   opening = each("?", "y")
-  with_mine(() => {
+  with_work(three_row_work, () => {
     app = launch_and_edit("m{opening}")
     write_file("mine.json", other_work())
     wait(2s)
@@ -598,7 +552,7 @@ test "W does nothing until the help or the page Why is closed" with scenarios {
     wait(1s)
     expect read_file("mine.json") == other_work()
 
-    app.type_text("\x1b")
+    app.type_text(escape)
     wait(1s)
     expect screen(app).contains(changed_warning) and read_file("mine.json") == other_work()
 
@@ -609,20 +563,20 @@ test "W does nothing until the help or the page Why is closed" with scenarios {
 }
 
 test "a removed file is written again, though the only edit was undone" with scenarios {
-  with_mine(() => {
+  with_work(three_row_work, () => {
     app = launch_and_edit("mu")
     remove_file("mine.json")
     if each(true, false) {
-      expect becomes_true(2s, () => read_file("mine.json") == mine())
+      expect becomes_true(2s, () => read_file("mine.json") == three_row_work)
     }
 
-    expect quit(app) == 0 and read_file("mine.json") == mine() and all_files().size == 1
+    expect quit(app) == 0 and read_file("mine.json") == three_row_work and all_files().size == 1
   })
 }
 
 test "a removed file stays removed if the work was only looked at" with scenarios {
-  keys = each("", "\x1b[C  ", "uU", "e\r", "\te\r", " \x1b[A")
-  with_mine(() => {
+  keys = each("", "{right}  ", "uU", "e\r", "\te\r", " {up}")
+  with_work(three_row_work, () => {
     app = launch_and_edit(keys)
     remove_file("mine.json")
     wait(3s)
@@ -631,24 +585,23 @@ test "a removed file stays removed if the work was only looked at" with scenario
 }
 
 test "when the window is closed, unsaved work goes to a new file that opens" with scenarios {
-  with_mine(() => {
+  with_work(three_row_work, () => {
     app = launch_and_edit("m")
     write_file("mine.json", other_work())
     press(app, "", changed_warning)
     app.signal(:hup)
     expect app.wait_for_exit(5s) == 129 and read_file("mine.json") == other_work()
-    expect read_file("mine.json.unsaved1")
-      == document.encode(work_from("a [Ṅ] i u [Ṇ] ṛ ḷ e [K] o [C]", "a i u"))
+    expect read_file("mine.json.unsaved1") == file_from("a [Ṅ] i u [Ṇ] ṛ ḷ e [K] o [C]", "a i u")
     press(launch("mine.json.unsaved1"), "", "a [Ṅ]")
   })
 }
 
 test "unsaved work takes the first free name, which the last message gives" with scenarios {
-  with_mine(() => {
+  with_work(three_row_work, () => {
     write_file("mine.json.unsaved1", "keep\n")
     app = launch_and_edit("mu")
     write_file("mine.json", other_work())
-    expect quit(app) == 1 and read_file("mine.json.unsaved2") == mine()
+    expect quit(app) == 1 and read_file("mine.json.unsaved2") == three_row_work
     expect app.terminal_output()
       .trim_end()
       .ends_with("the work is kept in mine.json.unsaved2 instead: something else changed the file")
@@ -659,48 +612,47 @@ test "unsaved work takes the first free name, which the last message gives" with
 }
 
 test "unsaved work is printed if no new file can be written either" with scenarios {
-  with_mine(() => {
-    app = launch("mine.json")
+  with_work(three_row_work, () => {
+    app = launch()
     set_disk_fault(:full)
     press(app, "m", "Not saved")
     expect quit(app) == 1 and app.terminal_output().contains(`"marker": "Ṅ"`)
     expect app.terminal_output().contains("so it's printed above")
-    expect read_file("mine.json") == mine() and all_files().size == 1
+    expect read_file("mine.json") == three_row_work and all_files().size == 1
   })
 }
 
 test "Alt keys do nothing in a form or the rows, and Esc alone closes a form" with scenarios {
-  with_mine(() => {
-    app = launch_and_edit("ck kh\x1b\x7f\x1bx g\r\x1bx")
+  with_work(three_row_work, () => {
+    app = launch_and_edit("ck kh{with_alt(backspace)}{with_alt("x")} g\r{with_alt("x")}")
     press(app, "cp", "New class")
-    app.type_text("\x1b")
+    app.type_text(escape)
     expect becomes_true(2s, () => not screen(app).contains("New class")) and quit(app) == 0
-    expect read_file("mine.json")
-      == document.encode(work_from("{three_rows} k kh g", "a i u; k kh g"))
+    expect read_file("mine.json") == file_from("{three_rows} k kh g", "a i u; k kh g")
   })
 }
 
 test "Alt-Esc arrives as Esc twice, and closes a form" with scenarios {
-  with_mine(() => {
-    app = launch("mine.json")
+  with_work(three_row_work, () => {
+    app = launch()
     press(app, "cp", "New class")
-    app.type_text("\x1b\x1b")
+    app.type_text("{escape}{escape}")
     expect becomes_true(2s, () => not screen(app).contains("New class"))
-    expect quit(app) == 0 and read_file("mine.json") == mine()
+    expect quit(app) == 0 and read_file("mine.json") == three_row_work
   })
 }
 
 // Each ASCII key but Esc, a letter of another script, and the two ways to send an arrow or Delete.
 fn alt_keys() -> List<Text> {
-  keys = List.filled_by(128, code => "{Char(u8(code))}").filter(key => key != "\x1b")
-  others: List<Text> = ["ṛ", "\x1b[B", "[1;3B", "[1;3D", "[1;7D", "\x1b[3~", "[3;3~"]
-  (keys + others).map(key => "\x1b{key}")
+  keys = List.filled_by(128, code => "{Char(u8(code))}").filter(key => key != escape)
+  others: List<Text> = ["ṛ", down, "[1;3B", "[1;3D", "[1;7D", delete, "[3;3~"]
+  (keys + others).map(key => with_alt(key))
 }
 
 test "no key with Alt does anything, wherever it's pressed" with scenarios {
   opening =
-    each("", "h", " \x1b[C", "\t", "\t\t", "ck kh\x1b[D", "ck\tmy title", "s", "e", "?", "y")
-  with_mine(() => {
+    each("", "h", " {right}", "\t", "\t\t", "ck kh{left}", "ck\tmy title", "s", "e", "?", "y")
+  with_work(three_row_work, () => {
     app = launch_and_edit("m{opening}")
     (output, files) = (app.terminal_output(), all_files())
     for key in alt_keys() {
@@ -727,10 +679,10 @@ test "a start with no terminal creates nothing, so it can be tried again" with s
 }
 
 test "however a start fails, the files are as they were" with scenarios {
-  path = each("work.json", "new.json", "link.json", "nowhere/new.json")
+  path = each("mine.json", "new.json", "link.json", "nowhere/new.json")
   arguments = path + each("", " --lesson vowels", " --lesson unknown")
   obstacle = each("no terminal", "piped input", "piped output")
-  with_work(() => {
+  with_work(begun, () => {
     main_host().run_function(() => file_details.make_symlink("linked.json", "link.json"))
     before = all_files()
     app = start_command(
@@ -746,10 +698,10 @@ test "however a start fails, the files are as they were" with scenarios {
 }
 
 test "a new file that can't be written stops the start, and the reason is given" with scenarios {
-  with_work(() => {
+  with_work(begun, () => {
     set_disk_fault(:full)
     app = start_command("new.json --lesson vowels", has_terminal: true)
-    expect app.wait_for_exit(5s) == 1 and all_files().keys() == ["work.json"]
+    expect app.wait_for_exit(5s) == 1 and all_files().keys() == ["mine.json"]
     expect app.terminal_output().contains(`sounds: "new.json": `)
     expect not app.terminal_output().contains("Sounds in a Row")
   })

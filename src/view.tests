@@ -2,21 +2,13 @@
 import extra/tui
 import ./arrangement { Item }
 import ./helpers { Letter, SmallItem, three_rows, work_from, written }
+import ./keyboard { back_tab, clear_line, delete, down, end, escape, home, left, right, up }
 import ./lessons { Lesson }
 import ./model
 import ./naming { Members }
 import ./stretches { Stretch }
 import ./symbol { Symbol }
 import ./why
-
-const up = "\x1b[A"
-const down = "\x1b[B"
-const right = "\x1b[C"
-const left = "\x1b[D"
-const home = "\x1b[H"
-const end = "\x1b[F"
-const escape = "\x1b"
-const delete = "\x1b[3~"
 
 type Student { app: App, session: ui.Session }
 
@@ -282,14 +274,10 @@ fn student_with_long_panes() -> Student {
   Student(Workbench(helpers.items_from("a i [K] u [K] [K] [K] [K] [K]"), classes))
 }
 
-const back_tab = "\x1b[Z"
-
 test "the class that takes a removed one's place is shown from its name" {
   var student = student_with_long_panes()
   expect details_in(student.press("\t\t{end}{back_tab}x"))[0] == "iK can be read in 6 ways:"
 }
-
-const clear_line = "\x15"
 
 const class_strokes: [Str] = ["n", "p", "u", "U", "x", "e{clear_line}i\r", "ca i\r", down]
 
