@@ -33,7 +33,8 @@ pub fn show(edit state: State) {
   handout_line(edit state)
 }
 
-fn show_app(edit app: App) {
+// Shows all but the lines about files, so a test can run it with no disk.
+pub fn show_app(edit app: App) {
   // A key with Alt does nothing. This comes first, since a text input has Alt keys of its own.
   ui.intercept_keys(event => event is :key(_, mods) and mods.has_alt)
 
