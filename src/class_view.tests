@@ -1,5 +1,5 @@
 // The list of classes and the selected class's pane, as a student reads them.
-import ./helpers { Letter, SmallItem }
+import ./helpers { Letter, SmallItem, work_from }
 import ./keyboard { back_tab, clear_line, down, end, right, up }
 import ./lessons { Lesson }
 import ./model
@@ -7,24 +7,16 @@ import ./naming { Members }
 import ./students { Student, details_in, has_in_order }
 import ./workbench { Workbench }
 
-fn screen_for(rows: Str, class: Str) -> Text {
-  classes: List<workbench.Class> = [
-    workbench.Class { title: "mine", members: helpers.sounds_from(class) },
-  ]
-  var student = Student(Workbench(helpers.items_from(rows), classes))
+// Each of the two classes has more readings than its pane has room for.
+fn work_with_long_panes() -> Workbench { work_from("a i [K] u [K] [K] [K] [K] [K]", "a i; i") }
+
+fn first_screen(bench: Workbench) -> Text {
+  var student = Student(bench)
   student.press("")
 }
 
-// Each of the two classes has more readings than its pane has room for.
-fn student_with_long_panes() -> Student {
-  classes =
-    ["a i", "i"].map(class => workbench.Class { title: "", members: helpers.sounds_from(class) })
-
-  Student(Workbench(helpers.items_from("a i [K] u [K] [K] [K] [K] [K]"), classes))
-}
-
-// Goes to that pane, and returns all of its words, as they're read by scrolling down a line at a
-// time.
+// Goes to the class's pane, and returns all of its words, as they're read by scrolling down a line
+// at a time.
 fn Student.read_details(edit self) -> Text {
   var in_sight = details_in(@press("\t\t")), seen = copy in_sight
   loop {
@@ -88,7 +80,7 @@ fn model_summary(items: [Item], class: Members) -> Text {
 }
 
 fn expect_screen_of_model(items: [Item], class: Members, size: (Int, Int)) {
-  var student = Student(Workbench(items, [workbench.Class { title: "mine", members: class }]), size)
+  var student = Student(Workbench(items, [Class { title: "mine", members: class }]), size)
   lines = student.press("").lines().map(line => line.words().list().join(" "))
 
   named = if model.verdict(items, class) is :named(_) { 1 } else { 0 }
@@ -118,7 +110,7 @@ type FewChoices = List<u8> where it.size <= 12
 // What's said about a class.
 
 test "a named class shows its name and its stretch" {
-  screen = screen_for("a i [K] u [C]", "u i")
+  screen = first_screen(work_from("a i [K] u [C]", "mine: u i"))
   expect has_in_order(screen, [
     "✓ mine",
     "iC",
@@ -129,13 +121,13 @@ test "a named class shows its name and its stretch" {
 }
 
 test "a class with no name shows what intrudes" {
-  screen = screen_for("a i [K] u e [C]", "a u")
+  screen = first_screen(work_from("a i [K] u e [C]", "mine: a u"))
   expect has_in_order(screen, ["✗ mine", "+ i e", "✗ a in row 1 to C in row 2", "Intruding: i e "])
   expect not screen.contains("aC")
 }
 
 test "a class with no stretch shows what it lacks" {
-  screen = screen_for("a [K] i", "a i u")
+  screen = first_screen(work_from("a [K] i", "mine: a i u"))
   expect has_in_order(screen, ["no stretch", "No marker after: i ", "Not in the rows: u "])
 }
 
@@ -180,24 +172,21 @@ test "every reading of Pāṇini's classes can be reached, though their lines wr
 }
 
 test "an edit that takes readings away leaves the others in sight" {
-  classes: List<workbench.Class> = [
-    workbench.Class { title: "", members: helpers.sounds_from("a") },
-  ]
-  var student = Student(Workbench(helpers.items_from("a [K] [K] [K] [K] [K] [K] [K] [K]"), classes))
+  var student = Student(work_from("a [K] [K] [K] [K] [K] [K] [K] [K]", "a"))
   expect details_in(student.press("\t\t{end}")).has("✓ a in row 1 to K in row 8")
   screen = student.press("\t{right}xxxxxx")
   expect has_in_order(screen, ["aK can be read in 2 ways", "to K in row 1", "to K in row 2"])
 }
 
 test "the class that takes a removed one's place is shown from its name" {
-  var student = student_with_long_panes()
+  var student = Student(work_with_long_panes())
   expect details_in(student.press("\t\t{end}{back_tab}x"))[0] == "iK can be read in 6 ways:"
 }
 
 test "whichever way another class comes into the pane, it's shown from its top" (
   choices: FewChoices,
 ) {
-  var student = student_with_long_panes()
+  var student = Student(work_with_long_panes())
   _ = student.press("\t")
   for choice in choices {
     before = student.app.editor.bench.classes.get(student.app.editor.selected) else return

@@ -1,13 +1,11 @@
 import ./editor { Editor }
-import ./helpers { Letter, SmallItem, items_from, sounds_from, work_from }
+import ./helpers { Letter, SmallItem, class_from, sounds_from, work_from }
 import ./lessons { Lesson }
 import ./model
 
+fn saved_from(bench: Workbench) -> Saved { json.decode<Saved>(encode(bench)) }
+
 test "the file has the rows, the abbreviations with their readings, and the count of repeats" {
-  classes: List<Class> = [
-    Class { title: "both", members: sounds_from("y h") },
-    Class { title: "", members: sounds_from("y") },
-  ]
   expected = [
     `{"repeats":1,"forcing_classes":[],`,
     `"spare":[{"row":1,"place":1},{"row":1,"place":2},{"row":2,"place":2}],`,
@@ -20,7 +18,7 @@ test "the file has the rows, the abbreviations with their readings, and the coun
     `{"from_row":2,"to_row":2,"sounds":"y h","is_exact":true}]}]},`,
     `{"title":"","sounds":"y","abbreviations":[],"intruders":"h"}]}`,
   ].join("")
-  expect encode(Workbench(items_from("h [K] y h [L] s"), classes)) == json.pretty(expected) + "\n"
+  expect encode(work_from("h [K] y h [L] s", "both: y h; y")) == json.pretty(expected) + "\n"
 }
 
 fn model_class(items: [Item], class: Members) -> SavedClass {
@@ -54,10 +52,7 @@ type ModelItems = List<SmallItem> where it.size <= 16
 test "the file's text says what the model does" (small: ModelItems, one: Letter, other: Letter) {
   items = small.map(listed => listed.item())
   classes: List<Members> = [sounds_from(one.name), sounds_from("{one.name} {other.name}")]
-  saved = json.decode<Saved>(encode(Workbench(items, classes.map(members => Class {
-    title: "",
-    members,
-  }))))
+  saved = saved_from(Workbench(items, classes.map(members => Class { title: "", members })))
 
   sounds = items.filter(item => item is :sound(_))
   expect saved.repeats == sounds.size - Set.of(sounds).size
@@ -124,8 +119,6 @@ test "names and counts in a file aren't believed" {
   expect edited.repeats == 0 and edited.named_count() == 35
 }
 
-fn saved_from(bench: Workbench) -> Saved { json.decode<Saved>(encode(bench)) }
-
 test "the file has the group that forces a repeat, counted from 1" {
   expect saved_from(Lesson.panini.workbench()).forcing_classes == [10, 13, 38]
   expect saved_from(work_from("a i [K] u a [L]", "a i; u a")).forcing_classes == []
@@ -140,7 +133,7 @@ test "the saved group follows the classes, through edits of the rows and undo" {
   expect saved_from(editor.bench.value).forcing_classes == [1, 2, 4]
   editor.undo()
   expect saved_from(editor.bench.value).forcing_classes == [1, 2, 3, 4]
-  editor.put_class(Class { title: "", members: sounds_from("u a") }, replacing: 2)
+  editor.put_class(class_from("u a"), replacing: 2)
   expect saved_from(editor.bench.value).forcing_classes == [1, 2, 3]
 }
 
@@ -151,7 +144,7 @@ fn saved_spare_of(bench: Workbench) -> List<(Size, Size)> {
 test "the file has the row and the place of each spare item" {
   expect saved_spare_of(Lesson.panini.workbench()) == []
   expect saved_spare_of(work_from("a i a [K] [L]", "a i")) == [(1, 1), (1, 3), (1, 4), (2, 1)]
-  expect saved_spare_of(Workbench(items_from("a [K]"), [])) == [(1, 2)]
+  expect saved_spare_of(work_from("a [K]")) == [(1, 2)]
 }
 
 test "a file's own group and spare items aren't believed, and an older file has neither" {

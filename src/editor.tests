@@ -1,7 +1,7 @@
-import ./helpers { Letter, SmallItem, items_from, sounds_from, written }
+import ./helpers { Letter, SmallItem, class_from, work_from, written }
 
 fn editor_at(rows: Str, cursor: Size) -> Editor {
-  var editor = Editor(Workbench(items_from(rows), []))
+  var editor = Editor(work_from(rows))
   for _ in 0..cursor { editor.go(:item(:forward)) }
   editor
 }
@@ -92,10 +92,10 @@ test "a new edit ends what can be redone" {
 
 test "a class brings its new sounds, which stay when it's removed" {
   var editor = editor_at("a [i]", 0)
-  editor.put_class(Class { title: "front", members: sounds_from("a i e") })
+  editor.put_class(class_from("front: a i e"))
   expect editor.shown() == ">a [i] i e"
-  editor.put_class(Class { title: "low", members: sounds_from("a") })
-  editor.put_class(Class { title: "back", members: sounds_from("u") }, replacing: 0)
+  editor.put_class(class_from("low: a"))
+  editor.put_class(class_from("back: u"), replacing: 0)
   expect editor.bench.classes.map(class => class.title) == ["back", "low"] and editor.selected == 0
   editor.remove_class()
   expect editor.shown() == ">a [i] i e u" and editor.bench.named_count() == 1
@@ -103,8 +103,8 @@ test "a class brings its new sounds, which stay when it's removed" {
 
 test "reordering a class's sounds is an edit of its own to undo" {
   var editor = editor_at("", 0)
-  editor.put_class(Class { title: "", members: sounds_from("a i") })
-  editor.put_class(Class { title: "", members: sounds_from("i a") }, replacing: 0)
+  editor.put_class(class_from("a i"))
+  editor.put_class(class_from("i a"), replacing: 0)
   editor.undo()
   expect editor.bench.classes.map(class => class.label()) == ["a i"]
 }

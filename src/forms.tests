@@ -53,10 +53,7 @@ test "in a form, y is a sound" {
 }
 
 test "giving a class a title doesn't change a sound that a file spells as .r" {
-  classes: List<workbench.Class> = [
-    workbench.Class { title: "", members: helpers.sounds_from("a .r") },
-  ]
-  var student = Student(Workbench(helpers.items_from("a .r [K]"), classes))
+  var student = Student(work_from("a .r [K]", "a .r"))
   expect student.rows_after("\te\tmine\r") == "a .r [K]"
   expect has_in_order(student.press(""), ["✓ mine", "aK"])
 }
@@ -81,7 +78,7 @@ test "an anusvāra can be seen in the rows, and in the name that it begins" {
 }
 
 test "a form says what's wrong, and Esc leaves it with nothing changed" {
-  var student = Student(Workbench(helpers.items_from("a"), []))
+  var student = Student(work_from("a"))
   (keys, problem) = each(
     ("c \r", "at least one sound"),
     ("s\r", "at least one sound"),

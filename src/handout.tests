@@ -3,11 +3,7 @@ import ./lessons { Lesson }
 import ./model
 
 test "the handout has the counts, the rows, and each class with its names" {
-  classes = [("simple vowels", "a i u ṛ ḷ"), ("", "u i"), ("", "a u")].map(
-    ((title, sounds)) => Class { title, members: sounds_from(sounds) }
-  )
-
-  expect text_of(Workbench(items_from("a i u [Ṇ] ṛ ḷ [K]"), classes)) == """
+  expect text_of(work_from("a i u [Ṇ] ṛ ḷ [K]", "simple vowels: a i u ṛ ḷ; u i; a u")) == """
     2 of 3 named, 0 repeats, 2 markers
 
     1. a i u [Ṇ]
@@ -45,8 +41,7 @@ test "every reading is listed, and those that aren't the class say so" {
 
 test "an empty part is left out" {
   expect text_of(Workbench([], [])) == "0 of 0 named, 0 repeats, 0 markers\n"
-  expect text_of(Workbench(items_from("a [K] i"), []))
-    == "0 of 0 named, 0 repeats, 1 marker\n\n1. a [K]\n2. i\n"
+  expect text_of(work_from("a [K] i")) == "0 of 0 named, 0 repeats, 1 marker\n\n1. a [K]\n2. i\n"
   expect text_of(work_from("", "a")) == "0 of 1 named, 0 repeats, 0 markers\n\na\n  no name for a\n"
 }
 
@@ -83,7 +78,7 @@ test "any title takes one line, and an ordinary one is left as it is" (title: Te
 }
 
 test "a handout is known by its first line alone" {
-  expect is_handout(text_of(Workbench(items_from("a ".repeat(1201)), [])))
+  expect is_handout(text_of(work_from("a ".repeat(1201))))
   expect is_handout("0 of 1 named, 1 repeat, 1 marker" + each("", "\n", "\r\nmy notes"))
   expect not is_handout(
     each(

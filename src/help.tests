@@ -1,4 +1,4 @@
-import ./helpers
+import ./helpers { work_from }
 import ./keyboard { escape }
 import ./students { Student, has_in_order }
 import ./workbench { Workbench }
@@ -12,7 +12,7 @@ test "an empty workbench says how to begin, and the keys shown follow the focus"
 }
 
 test "all of the help fits on the screen, and keys don't edit behind it" {
-  var student = Student(Workbench(helpers.items_from("a"), []))
+  var student = Student(work_from("a"))
   expect has_in_order(student.press("?x"), ["A sound and a later marker", "Esc close"])
   expect student.rows_after(each(escape, "?", "q")) == "a"
   expect not student.app.shows_help and not student.session.has_quit()

@@ -29,8 +29,16 @@ pub fn members_from(text: Str) -> List<Set<Symbol>> {
   text.split(';').map(class => sounds_from(class))
 }
 
-pub fn work_from(rows: Str, classes: Str) -> Workbench {
-  Workbench(items_from(rows), members_from(classes).map(members => Class { title: "", members }))
+// Reads a class such as "i e", or one with a title, such as "front: i e".
+pub fn class_from(text: Str) -> Class {
+  (title, some(sounds)) = text.cut(':') else return Class { title: "", members: sounds_from(text) }
+  Class { title: title.trim(), members: sounds_from(sounds) }
+}
+
+// The classes have semicolons between them.
+pub fn work_from(rows: Str, classes: Str = "") -> Workbench {
+  listed: List<Class> = if classes.is_empty() { [] } else { classes.split(';').map(class_from) }
+  Workbench(items_from(rows), listed)
 }
 
 // Generated arrangements use few letters, so that sounds and markers often repeat, and markers are

@@ -1,5 +1,5 @@
 import ./editor { Editor }
-import ./helpers { SmallItem, work_from }
+import ./helpers { SmallItem, members_from, work_from, written }
 import ./lessons { Lesson }
 import ./model
 
@@ -45,14 +45,14 @@ type ModelItems = List<SmallItem> where it.size <= 12
 const some_classes = "a; b; a b; a c; b d; c d; a b c; b c d; a b c d; b a"
 
 test "the list is the model's" (small: ModelItems) {
-  bench = work_from(helpers.written(small.map(one => one.item())), some_classes)
-  expect find_all(bench) == model.purposes_of(bench.items, helpers.members_from(some_classes))
+  bench = work_from(written(small.map(one => one.item())), some_classes)
+  expect find_all(bench) == model.purposes_of(bench.items, members_from(some_classes))
 }
 
 test "the editor's removal of a listed item unnames just the classes that need it" (
   small: ModelItems,
 ) {
-  bench = work_from(helpers.written(small.map(one => one.item())), some_classes)
+  bench = work_from(written(small.map(one => one.item())), some_classes)
   for purpose in find_all(bench) {
     var editor = Editor(bench)
     for _ in 0..purpose.at { editor.go(:item(:forward)) }

@@ -1,9 +1,5 @@
-import ./helpers { Letter, SmallItem, items_from, sounds_from }
-import ./workbench { Class, Workbench }
-
-fn editor_with(rows: Str, class: Str) -> Editor {
-  Editor(Workbench(items_from(rows), [Class { title: "", members: sounds_from(class) }]))
-}
+import ./helpers { Letter, SmallItem, class_from, work_from, written }
+import ./workbench { Workbench }
 
 fn drawn(editor: Editor, size: (Int, Int)) -> List<Text> {
   var frame = Frame.new(size)
@@ -16,7 +12,7 @@ fn cells_where(editor: Editor, has_style: fn(Style) -> Bool) -> Text {
 }
 
 test "rows are numbered and wrapped, and repeated sounds are starred" {
-  editor = editor_with("h y v r [Ṭ] h", "h")
+  editor = Editor(work_from("h y v r [Ṭ] h", "h"))
   expect drawn(editor, (10, 3)) == ["1  h* y v", "   r [Ṭ]", "2  h*"]
 }
 
@@ -26,21 +22,21 @@ test "a sound that's spelled with brackets or a star doesn't pass for a marker o
 }
 
 test "the cursor's row stays in sight" {
-  var editor = editor_with("a [K] i [C] u [M] e [L]", "a")
+  var editor = Editor(work_from("a [K] i [C] u [M] e [L]", "a"))
   for _ in 0..3 { editor.go(:row(:forward)) }
   expect drawn(editor, (10, 2)) == ["3  u [M]", "4  e [L]"]
 }
 
 test "the stretch is underlined, with members in bold and intruders in red" {
-  editor = editor_with("o a i [K] u [C] e", "a u")
+  editor = Editor(work_from("o a i [K] u [C] e", "a u"))
   expect cells_where(editor, style => style.underline) == "a i [K] u [C]"
   expect cells_where(editor, style => style.bold) == "a u"
   expect cells_where(editor, style => style.color is :red) == "i"
 }
 
 test "it's the selected class that's drawn on the rows" {
-  var editor = editor_with("o a i [K] u [C] e", "a u")
-  editor.put_class(Class { title: "", members: sounds_from("o a i") })
+  var editor = Editor(work_from("o a i [K] u [C] e", "a u"))
+  editor.put_class(class_from("o a i"))
   expect cells_where(editor, style => style.underline) == "o a i [K]"
   expect cells_where(editor, style => style.bold) == "o a i"
 }
@@ -107,7 +103,7 @@ test "what's underlined has the class, and what's red is what intrudes" (
   other: Letter,
 ) {
   items = small.map(listed => listed.item())
-  editor = editor_with(helpers.written(items), "{one.name} {other.name}")
+  editor = Editor(work_from(written(items), "{one.name} {other.name}"))
   (members, cells) = (editor.bench.classes[0].members, cells_of(editor))
   var underlined = Set<Symbol>(), red = Set<Symbol>()
   for at, item in items {

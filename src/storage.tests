@@ -1,13 +1,13 @@
 import file_details
 import system { FakeDisk }
 import tasks
-import ./helpers { items_from, written }
+import ./helpers { work_from, written }
 
 with Fs, Disk, FileInfo, FileControl = FakeDisk.new()
 
 const file: Path = "work.json"
 
-fn work(rows: Str) -> Frozen<Workbench> { Frozen.of(Workbench(items_from(rows), [])) }
+fn work(rows: Str) -> Frozen<Workbench> { Frozen.of(work_from(rows)) }
 
 // Opens a new file and creates it, as the program does when it starts.
 fn begin(path: Path) -> Storage {

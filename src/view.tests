@@ -15,7 +15,7 @@ test "a student solves the lesson on repeats" {
 }
 
 test "keys put back, remove, move rows, undo and redo" {
-  var student = Student(Workbench(helpers.items_from("a i [K] u [C]"), []))
+  var student = Student(work_from("a i [K] u [C]"))
   expect student.rows_after(" {down}") == "i [K] a u [C]"
   expect student.rows_after(escape) == "a i [K] u [C]"
   expect student.rows_after(">") == "u [C] a i [K]"

@@ -1,9 +1,8 @@
-import ./helpers { items_from, work_from }
+import ./helpers { class_from, work_from }
 import ./lessons { Lesson }
 
 test "with no classes, that's all it says" {
-  expect explain(Workbench(items_from("a a [K]"), []))
-    == [Passage { text: "There are no classes yet." }]
+  expect explain(work_from("a a [K]")) == [Passage { text: "There are no classes yet." }]
 }
 
 test "Pāṇini's order saves most of the sounds, and its one repeat is forced" {
@@ -60,6 +59,6 @@ test "spare items are called so, with the advice to remove one at a time" {
 
 test "a sound can't pass for a marker here either" {
   items: List<Item> = [:sound("[K]"), :sound("[K]"), :marker("K")]
-  expect spare_in(explain(Workbench(items, work_from("", "a").classes)))
+  expect spare_in(explain(Workbench(items, [class_from("a")])))
     == ["“[K]” (row 1, place 1)", "“[K]” (row 1, place 2)", "[K] (row 1, place 3)"]
 }

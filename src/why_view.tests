@@ -1,5 +1,5 @@
 // The page Why as a student uses it. why.tests has the tests of its words.
-import ./helpers { work_from }
+import ./helpers { items_from, work_from }
 import ./keyboard { down, end, escape, right }
 import ./lessons { Lesson }
 import ./model
@@ -70,7 +70,7 @@ test "no keys on the page change the work, or what there is to undo and redo" (c
 // Reading all of it.
 
 test "with no classes, the page says only that" {
-  var student = Student(Workbench(helpers.items_from("a a [K]"), []))
+  var student = Student(work_from("a a [K]"))
   expect student.read_why() == "Therearenoclassesyet."
 }
 
@@ -84,7 +84,7 @@ test "so can a large group, an item that many classes need, and long titles and 
 
   long = each("ṭh", "音", "कि").repeat(900)
   class = workbench.Class { title: "one\n".repeat(30) + "{long} end", members: Set.of([long]) }
-  expect_all_of_why(Workbench(helpers.items_from("{long} [K] {long}"), [class]))
+  expect_all_of_why(Workbench(items_from("{long} [K] {long}"), [class]))
 }
 
 // Going to an item.
