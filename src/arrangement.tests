@@ -1,4 +1,4 @@
-import ./helpers { SmallItem, items_from, written }
+import ./helpers { SmallItem, items_from, items_of, written }
 
 test "a marker isn't a sound, even if it's spelled like one" {
   expect sounds_of(items_from("i a [k] i [a]")).keys() == ["i", "a"]
@@ -17,7 +17,7 @@ test "each marker closes a row, and the last row may be open" {
 }
 
 test "every item is in the row that row_at gives" (small: List<SmallItem>) {
-  items = small.map(each => each.item())
+  items = items_of(small)
   rows = rows_of(items)
   for at in 0..items.size {
     row = rows[row_at(items, at)]

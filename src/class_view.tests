@@ -1,5 +1,5 @@
 // The list of classes and the selected class's pane, as a student reads them.
-import ./helpers { Letter, SmallItem, work_from }
+import ./helpers { Letter, SmallItems, items_of, work_from }
 import ./keyboard { back_tab, clear_line, down, end, right, up }
 import ./lessons { Lesson }
 import ./model
@@ -83,11 +83,7 @@ fn expect_screen_of_model(items: [Item], class: Members, size: (Int, Int)) {
   var student = Student(Workbench(items, [Class { title: "mine", members: class }]), size)
   lines = student.press("").lines().map(line => line.words().list().join(" "))
 
-  named = if model.verdict(items, class) is :named(_) { 1 } else { 0 }
-  sounds = items.filter(item => item is :sound(_))
-  repeats = (sounds.size - Set.of(sounds).size).with_noun("repeat", "repeats")
-  markers = (items.size - sounds.size).with_noun("marker", "markers")
-  expect lines[0] == "Sounds in a Row {named} of 1 named {repeats} {markers}"
+  expect lines[0] == "Sounds in a Row {model.counts(items, [class]).join(" ")}"
 
   // The list of classes has room for only the first few names.
   summary = (lines[2].split_text("│").get(3) else panic("there's no list")).trim()
@@ -99,9 +95,6 @@ fn expect_screen_of_model(items: [Item], class: Members, size: (Int, Int)) {
 
   expect student.read_details() == model_details(items, class)
 }
-
-// Each line that's scrolled to takes a frame, and lines grow with the square of the items.
-type ScreenItems = List<SmallItem> where it.size <= 12
 
 const class_strokes: [Str] = ["n", "p", "u", "U", "x", "e{clear_line}i\r", "ca i\r", down]
 
@@ -145,14 +138,15 @@ test "both readings of haL are on an 80 by 24 screen" {
   ])
 }
 
+// Each line that's scrolled to takes a frame, and lines grow with the square of the items.
 test "the screen says what the model does, and all of it can be reached" (
-  small: ScreenItems,
+  small: SmallItems<12>,
   member: Letter,
   others: List<Letter>,
   is_short: Bool,
 ) {
   class: Members = Set.of((others + [member]).map(letter => letter.symbol()))
-  expect_screen_of_model(small.map(one => one.item()), class, (80, if is_short { 12 } else { 24 }))
+  expect_screen_of_model(items_of(small), class, (80, if is_short { 12 } else { 24 }))
 }
 
 // Scrolling.

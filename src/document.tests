@@ -1,5 +1,5 @@
 import ./editor { Editor }
-import ./helpers { Letter, SmallItem, class_from, sounds_from, work_from }
+import ./helpers { Letter, SmallItem, SmallItems, class_from, items_of, sounds_from, work_from }
 import ./lessons { Lesson }
 import ./model
 
@@ -47,15 +47,16 @@ fn model_class(items: [Item], class: Members) -> SavedClass {
 }
 
 // The model tries every stretch again for each reading.
-type ModelItems = List<SmallItem> where it.size <= 16
-
-test "the file's text says what the model does" (small: ModelItems, one: Letter, other: Letter) {
-  items = small.map(listed => listed.item())
+test "the file's text says what the model does" (
+  small: SmallItems<16>,
+  one: Letter,
+  other: Letter,
+) {
+  items = items_of(small)
   classes: List<Members> = [sounds_from(one.name), sounds_from("{one.name} {other.name}")]
   saved = saved_from(Workbench(items, classes.map(members => Class { title: "", members })))
 
-  sounds = items.filter(item => item is :sound(_))
-  expect saved.repeats == sounds.size - Set.of(sounds).size
+  expect saved.repeats == model.repeat_count(items)
   expect saved.classes == classes.map(members => model_class(items, members))
 
   all_listed = model.purposes_of(items, [classes[0], classes[1]])
@@ -75,7 +76,7 @@ test "any work reads back" (small: List<SmallItem>, listed: List<(Text, Letter, 
     members: Set.of([one.symbol(), other.symbol()]),
   })
 
-  bench = Workbench(small.map(one => one.item()), classes)
+  bench = Workbench(items_of(small), classes)
   expect decode(encode(bench)) == bench
 }
 

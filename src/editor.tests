@@ -1,4 +1,4 @@
-import ./helpers { Letter, SmallItem, class_from, work_from, written }
+import ./helpers { Letter, SmallItem, class_from, items_of, work_from, written }
 
 fn editor_at(rows: Str, cursor: Size) -> Editor {
   var editor = Editor(work_from(rows))
@@ -114,7 +114,7 @@ test "however an item is carried, the others keep their order" (
   approach: List<Motion>,
   carry: List<Motion>,
 ) {
-  items = small.map(one => one.item()) + [Item.sound("z")]
+  items = items_of(small) + [Item.sound("z")]
   var editor = Editor(Workbench(items, []))
   for motion in approach { editor.go(motion) }
   from = editor.cursor
@@ -144,7 +144,7 @@ test "a sound that's carried up or down takes the same place, or is the row's la
   direction: Direction,
 ) {
   sound = Item.sound("z")
-  items = above.map(one => one.item()) + [sound] + below.map(one => one.item())
+  items = items_of(above) + [sound] + items_of(below)
   var editor = Editor(Workbench(items, []))
   editor.go_to(above.size)
   editor.pick_up()

@@ -1,4 +1,4 @@
-import ./helpers { Letter, SmallItem, items_from, sounds_from, work_from }
+import ./helpers { Letter, SmallItems, items_from, items_of, sounds_from, work_from }
 import ./lessons { Lesson }
 import ./model
 
@@ -95,8 +95,7 @@ fn model_rows(items: [Item]) -> Text {
   var text = ""
   for at, item in items {
     if at == 0 or items[at - 1] is :marker(_) { text += "{model.row_number(items, at)}." }
-    star = if items.count(other => other == item) > 1 { "*" } else { "" }
-    text += if item is :marker(_) { " [{item.symbol()}]" } else { " {item.symbol()}{star}" }
+    text += " {model.spelling_of(items, item)}"
     if item is :marker(_) or at == items.size - 1 { text += "\n" }
   }
 
@@ -120,23 +119,17 @@ fn model_class(items: [Item], class: Class) -> Text {
   text
 }
 
-// The model tries every stretch again for each reading.
-type ModelItems = List<SmallItem> where it.size <= 16
 type ModelClasses = List<(Letter, Letter, Letter)> where it.size <= 4
 
-test "the handout says what the model does" (small: ModelItems, listed: ModelClasses) {
-  items = small.map(one => one.item())
+// The model tries every stretch again for each reading.
+test "the handout says what the model does" (small: SmallItems<16>, listed: ModelClasses) {
+  items = items_of(small)
   classes = listed.map(((first, second, third)) => Class {
     title: "",
     members: Set.of([first.symbol(), second.symbol(), third.symbol()]),
   })
 
-  named = classes.count(class => model.has_name(items, class.members))
-  sounds = items.filter(item => item is :sound(_))
-  repeats = (sounds.size - Set.of(sounds).size).with_noun("repeat", "repeats")
-  markers = (items.size - sounds.size).with_noun("marker", "markers")
-
-  var expected = "{named} of {classes.size} named, {repeats}, {markers}\n"
+  var expected = model.counts(items, classes.map(class => class.members)).join(", ") + "\n"
   if not items.is_empty() { expected += "\n" + model_rows(items) }
   if not classes.is_empty() { expected += "\n" }
   for class in classes { expected += model_class(items, class) }

@@ -47,11 +47,13 @@ pub type Letter = a | b | c | d
 
 pub type SmallItem = sound(Letter) | marker(Letter)
 
+pub type SmallItems<max_size> = List<SmallItem> where it.size <= max_size
+
 pub fn Letter.symbol(self) -> Symbol { "{@name}" }
 
-pub fn SmallItem.item(self) -> Item {
-  match self {
-    :sound(letter) => :sound(letter.symbol())
-    :marker(letter) => :marker(letter.symbol())
-  }
+pub fn items_of(small: [SmallItem]) -> List<Item> {
+  small.map(item => match item {
+    :sound(letter) => Item.sound(letter.symbol())
+    :marker(letter) => Item.marker(letter.symbol())
+  })
 }

@@ -60,6 +60,26 @@ pub fn sounds_of(items: [Item], stretch: Stretch) -> Set<Symbol> {
   found.sounds
 }
 
+pub fn repeat_count(items: [Item]) -> Int {
+  sounds = items.filter(item => item is :sound(_))
+  sounds.size - Set.of(sounds).size
+}
+
+// Returns the three counts in words, as the screen and the handout give them.
+pub fn counts(items: [Item], classes: [Set<Symbol>]) -> List<Text> {
+  [
+    "{classes.count(class => has_name(items, class))} of {classes.size} named",
+    repeat_count(items).with_noun("repeat", "repeats"),
+    items.count(item => item is :marker(_)).with_noun("marker", "markers"),
+  ]
+}
+
+// This leaves out the quotes around a sound such as h*, which generated items never need.
+pub fn spelling_of(items: [Item], item: Item) -> Text {
+  star = if items.count(other => other == item) > 1 { "*" } else { "" }
+  if item is :marker(_) { "[{item.symbol()}]" } else { "{item.symbol()}{star}" }
+}
+
 fn all_orders(sounds: [Symbol]) -> List<List<Symbol>> {
   last = sounds.last() else return [[]]
   all_orders(sounds[..sounds.size - 1]).flat_map(shorter => {

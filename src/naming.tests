@@ -1,4 +1,4 @@
-import ./helpers { Letter, SmallItem, items_from, sounds_from }
+import ./helpers { Letter, SmallItems, items_from, items_of, sounds_from }
 import ./model
 
 // Returns each name of a class, with the sounds of each of its readings.
@@ -36,10 +36,8 @@ test "a consonant is said with an a" {
 }
 
 // The model's time can grow with the fourth power of the size.
-type ModelItems = List<SmallItem> where it.size <= 80
-
-test "verdicts match the model" (small: ModelItems, member: Letter, others: List<Letter>) {
-  items = small.map(one => one.item())
+test "verdicts match the model" (small: SmallItems<80>, member: Letter, others: List<Letter>) {
+  items = items_of(small)
   class: Members = Set.of((others + [member]).map(letter => letter.symbol()))
   expect judge(items, class) == model.verdict(items, class)
 }

@@ -1,5 +1,5 @@
 import ./editor { Editor }
-import ./helpers { SmallItem, members_from, work_from, written }
+import ./helpers { SmallItems, items_of, members_from, work_from, written }
 import ./lessons { Lesson }
 import ./model
 
@@ -39,20 +39,18 @@ test "a sound that's spelled like a marker isn't a repeat, and the open row is l
     == ["a 1,2: K a", "K 1,3: K a", "L 2,2:", "a 3,1:"]
 }
 
-// The model tries every stretch again for each item and class.
-type ModelItems = List<SmallItem> where it.size <= 12
-
 const some_classes = "a; b; a b; a c; b d; c d; a b c; b c d; a b c d; b a"
 
-test "the list is the model's" (small: ModelItems) {
-  bench = work_from(written(small.map(one => one.item())), some_classes)
+// The model tries every stretch again for each item and class.
+test "the list is the model's" (small: SmallItems<12>) {
+  bench = work_from(written(items_of(small)), some_classes)
   expect find_all(bench) == model.purposes_of(bench.items, members_from(some_classes))
 }
 
 test "the editor's removal of a listed item unnames just the classes that need it" (
-  small: ModelItems,
+  small: SmallItems<12>,
 ) {
-  bench = work_from(written(small.map(one => one.item())), some_classes)
+  bench = work_from(written(items_of(small)), some_classes)
   for purpose in find_all(bench) {
     var editor = Editor(bench)
     for _ in 0..purpose.at { editor.go(:item(:forward)) }

@@ -1,4 +1,5 @@
-import ./helpers { Letter, SmallItem, class_from, work_from, written }
+import ./helpers { Letter, SmallItems, class_from, items_of, work_from, written }
+import ./model
 import ./workbench { Workbench }
 
 fn drawn(editor: Editor, size: (Int, Int)) -> List<Text> {
@@ -51,8 +52,7 @@ fn model_words(items: [Item]) -> List<Text> {
     }
 
     is_row_open = item is :sound(_)
-    star = if items.count(other => other == item) > 1 { "*" } else { "" }
-    words.push(if is_row_open { "{item.symbol()}{star}" } else { "[{item.symbol()}]" })
+    words.push(model.spelling_of(items, item))
   }
 
   words
@@ -61,20 +61,19 @@ fn model_words(items: [Item]) -> List<Text> {
 // These leave room for a row's number and one item.
 type Width = Int where 8 <= it <= 40
 type Height = Int where 1 <= it <= 8
-type FewItems = List<SmallItem> where it.size <= 60
 
-test "at any width, all of the rows are drawn" (small: FewItems, width: Width) {
-  items = small.map(one => one.item())
+test "at any width, all of the rows are drawn" (small: SmallItems<60>, width: Width) {
+  items = items_of(small)
   lines = drawn(Editor(Workbench(items, [])), (width, items.size))
   expect lines.join(" ").words().list().join(" ") == model_words(items).join(" ")
 }
 
 test "at any size, the cursor brings each item into sight" (
-  small: FewItems,
+  small: SmallItems<60>,
   width: Width,
   height: Height,
 ) {
-  items = small.map(one => one.item())
+  items = items_of(small)
   var editor = Editor(Workbench(items, []))
   for word in model_words(items).filter(word => word.to_int() is none) {
     var frame = Frame.new((width, height))
@@ -98,11 +97,11 @@ test "whatever character a sound is spelled with, the cursor shows all of it" {
 }
 
 test "what's underlined has the class, and what's red is what intrudes" (
-  small: FewItems,
+  small: SmallItems<60>,
   one: Letter,
   other: Letter,
 ) {
-  items = small.map(listed => listed.item())
+  items = items_of(small)
   editor = Editor(work_from(written(items), "{one.name} {other.name}"))
   (members, cells) = (editor.bench.classes[0].members, cells_of(editor))
   var underlined = Set<Symbol>(), red = Set<Symbol>()
