@@ -111,10 +111,16 @@ pub fn row_at(items: [Item], at: Size) -> Size {
   items[..at].count(item => item is :marker(_))
 }
 
-pub proof fn row_is_found(items: [Item], rows: [Row], at: Size) {
-  require are_rows_of(items, rows), at < items.size
+// Returns the row that has the item at this position.
+pub fn row_around(items: [Item], at: Size) -> Row {
+  require at < items.size
 
-  claim any row in rows { row.start <= at < row.end }
+  claim is_row(items, result) and result.start <= at < result.end
+
+  var start = at, end = at + 1
+  while start > 0 and items[start - 1] is :sound(_) { start -= 1 }
+  while end < items.size and items[end - 1] is :sound(_) { end += 1 }
+  Row { start, end }
 }
 
 // **A move changes nothing else.** The other items are all there, in the order that they had.

@@ -1,6 +1,6 @@
 // What a student can do to a workbench, with undo. This module knows nothing about the screen.
 import ./arrangement {
-  Item, Row, is_exchanged, is_moved, is_row, position_after_exchange, row_at, rows_of,
+  Item, Row, is_exchanged, is_moved, is_row, position_after_exchange, row_around,
 }
 import ./symbol { Symbol }
 import ./workbench { Class, Workbench }
@@ -101,49 +101,58 @@ pub fn Editor.go_to(edit self, at: Size) {
   @cursor = at
 }
 
-fn cursor_target(items: [Item], at: Size, motion: Motion) -> Size {
-  claim if motion is :row(:back) { keeps_place(items, at, :back, result) }
+// Returns the row above or below this one, if there is one.
+fn next_row(items: [Item], row: Row, direction: Direction) -> Row? {
+  match direction {
+    :back => if row.start > 0 { row_around(items, row.start - 1) } else { none }
+    :forward => if row.end < items.size { row_around(items, row.end) } else { none }
+  }
+}
 
-  rows = rows_of(items)
-  row = row_at(items, at)
-  proof arrangement.row_is_found(items, rows, at)
+fn cursor_target(items: [Item], at: Size, motion: Motion) -> Size {
+  row = row_around(items, at)
   match motion {
     :item(direction) => (at + direction.step).clamp(0, items.size - 1)
     :row(direction) => {
-      next = rows.get(row + direction.step) else return at
-      min(next.start + at - rows[row].start, next.end - 1)
+      next = next_row(items, row, direction) else return at
+      min(next.start + at - row.start, next.end - 1)
     }
-    :row_start => rows[row].start
-    :row_end => rows[row].end - 1
+    :row_start => row.start
+    :row_end => row.end - 1
   }
 }
 
-// A carried sound has to land in the row that the cursor would, so before that row's marker.
+// A carried marker goes wherever the cursor would. A sound that's sent to another row, or to the
+// end of its own, has to land before that row's marker.
 fn carry_target(items: [Item], at: Size, motion: Motion) -> Size {
   claim if motion is :row(direction) { keeps_place(items, at, direction, result) }
 
-  if items[at] is :sound(_) and motion is :row(:forward) { return target_below(items, at) }
-  to = cursor_target(items, at, motion)
-  if items[at] is :sound(_) and motion is :row_end and items[to] is :marker(_) {
-    to - 1
-  } else {
-    to
+  if items[at] is :marker(_) { return cursor_target(items, at, motion) }
+  match motion {
+    :item(_) | :row_start => cursor_target(items, at, motion)
+    :row(direction) => sound_target(items, at, direction)
+    :row_end => end_of_sounds(items, row_around(items, at)) - 1
   }
 }
 
-fn target_below(items: [Item], at: Size) -> Size {
-  claim keeps_place(items, at, :forward, result)
+// Returns where a sound lands when it's carried up or down. Up from the first row it stays put.
+// Down from the last it goes to the very end, which begins a new row if that one is closed.
+fn sound_target(items: [Item], at: Size, direction: Direction) -> Size {
+  claim keeps_place(items, at, direction, result)
 
-  rows = rows_of(items)
-  row = row_at(items, at)
-  proof arrangement.row_is_found(items, rows, at)
+  row = row_around(items, at)
+  next = next_row(items, row, direction) else {
+    return if direction is :back { at } else { items.size - 1 }
+  }
 
-  // Going down from the last row begins a new one.
-  next = rows.get(row + 1) else return items.size - 1
-  sounds_end = if items[next.end - 1] is :marker(_) { next.end - 1 } else { next.end }
+  to = min(next.start + at - row.start, end_of_sounds(items, next))
 
-  // Taking the sound out moves that row back by one.
-  min(next.start + at - rows[row].start, sounds_end) - 1
+  // Taking the sound out moves a row below it back by one.
+  if direction is :back { to } else { to - 1 }
+}
+
+fn end_of_sounds(items: [Item], row: Row) -> Size {
+  if items[row.end - 1] is :marker(_) { row.end - 1 } else { row.end }
 }
 
 pub fn Editor.pick_up(edit self) {
@@ -266,11 +275,9 @@ pub fn Editor.move_row(edit self, direction: Direction) {
 
   if @bench.items.is_empty() { return }
   var items = copy @bench.items
-  rows = rows_of(items)
-  row = row_at(items, @cursor)
-  proof arrangement.row_is_found(items, rows, @cursor)
-  other: Row = rows.get(row + direction.step) else return
-  (upper, lower) = if direction is :back { (other, rows[row]) } else { (rows[row], other) }
+  row = row_around(items, @cursor)
+  other = next_row(items, row, direction) else return
+  (upper, lower) = if direction is :back { (other, row) } else { (row, other) }
 
   if items[lower.end - 1] is :sound(_) { return }
 
