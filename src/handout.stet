@@ -3,7 +3,7 @@
 import ./arrangement { Item, Row, are_rows_of }
 import ./naming { Abbreviation, Verdict }
 import ./readings { Reading }
-import ./rows_view
+import ./spelling
 import ./stretches { Stretch, is_stretch }
 import ./symbol { lists, spaced }
 import ./workbench { Class, Workbench }
@@ -45,7 +45,7 @@ fn is_number(word: Str) -> Bool {
 spec fn are_row_lines(items: [Item], rows: [Row], spellings: [Text], lines: [Text]) -> Bool {
   are_rows_of(items, rows)
     and spellings.size == items.size
-    and (every at, item in items { rows_view.is_drawn_as(items, item, spellings[at]) })
+    and (every at, item in items { spelling.is_spelled_as(items, item, spellings[at]) })
     and lines.size == rows.size
     and every at, row in rows { lines[at] == row_line(at, spellings[row.start..row.end]) }
 }
@@ -54,7 +54,7 @@ fn row_lines(items: [Item]) -> List<Text> {
   claim any rows: List<Row>, spellings: List<Text> { are_row_lines(items, rows, spellings, result) }
 
   rows = arrangement.rows_of(items)
-  spellings = rows_view.spellings_of(items)
+  spellings = spelling.of_items(items)
   List.filled_by(rows.size, at => row_line(at, spellings[rows[at].start..rows[at].end]))
 }
 

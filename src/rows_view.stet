@@ -2,6 +2,7 @@
 import extra/tui { Frame, Run, Style }
 import ./arrangement { Item, markers_before }
 import ./editor { Editor }
+import ./spelling
 import ./stretches { Stretch }
 import ./styles
 import ./symbol { Symbol }
@@ -102,52 +103,10 @@ fn runs_of(line: Line, cells: [Run], margin: Size) -> List<Run> {
   runs
 }
 
-// A marker is in brackets, and a sound that's listed more than once has a star.
-pub spec fn is_drawn_as(items: [Item], item: Item, text: Str) -> Bool {
-  match item {
-    :marker(marker) => text == "[{marker}]"
-    :sound(sound) => {
-      shown = undisguised(sound)
-      if items.count_of(item) > 1 { text == "{shown}*" } else { text == shown }
-    }
-  }
-}
-
-// Puts a sound in quotes if its own spelling would pass for a marker or a repeat.
-pub fn undisguised(sound: Symbol) -> Text {
-  claim result == sound or result == "“{sound}”"
-  claim not result.is_empty() and not result.starts_with("[") and not result.ends_with("*")
-
-  if sound.starts_with("[") or sound.ends_with("*") { "“{sound}”" } else { sound }
-}
-
-// Returns how each item is spelled, whatever the cursor and the selected class.
-pub fn spellings_of(items: [Item]) -> List<Text> {
-  claim result.size == items.size
-    and every at, item in items { is_drawn_as(items, item, result[at]) }
-
-  var copies = Map<Item, Int>()
-  for at, item in items {
-    invariant every counted: Item {
-      (copies.get(counted) else 0) == items[..at].count_of(counted)
-    }
-
-    copies.increment(item)
-  }
-
-  items.map(item => match item {
-    :marker(marker) => "[{marker}]"
-    :sound(sound) => {
-      shown = undisguised(sound)
-      if copies.get(item) == 1 { shown } else { "{shown}*" }
-    }
-  })
-}
-
 // Returns how each item looks.
 fn cells_of(editor: Editor) -> List<Run> {
   claim result.size == editor.bench.items.size and every at, item in editor.bench.items {
-    is_drawn_as(editor.bench.items, item, result[at].text)
+    spelling.is_spelled_as(editor.bench.items, item, result[at].text)
   }
 
   // **No disguises.** Whatever the spellings, just the markers look like markers, and just the
@@ -159,12 +118,12 @@ fn cells_of(editor: Editor) -> List<Run> {
   }
 
   items = editor.bench.items
-  spellings = spellings_of(items)
+  spellings = spelling.of_items(items)
   (members, stretch) = selection(editor)
   List.filled_by(items.size, at => {
     is_inside = stretch is some(shown) and shown.first <= at <= shown.marker
     style = match items[at] {
-      _ if at == editor.cursor and editor.is_carrying() => Style { color: :cyan, bold: true }
+      _ if at == editor.cursor and editor.is_carrying() => styles.carried
       :marker(_) => styles.marker
       :sound(sound) if members.has(sound) => styles.member
       :sound(_) => if is_inside { styles.intruder } else { styles.plain }

@@ -35,6 +35,14 @@ test "the stretch is underlined, with members in bold and intruders in red" {
   expect cells_where(editor, style => style.color is :red) == "i"
 }
 
+test "an item is cyan just while it's carried" {
+  var editor = Editor(work_from("a i [K]", "a i"))
+  editor.pick_up()
+  expect cells_where(editor, style => style.color is :cyan and style.bold) == "a"
+  editor.put_down()
+  expect cells_where(editor, style => style.color is :cyan) == ""
+}
+
 test "it's the selected class that's drawn on the rows" {
   var editor = Editor(work_from("o a i [K] u [C] e", "a u"))
   editor.put_class(class_from("o a i"))

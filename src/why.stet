@@ -2,7 +2,7 @@
 import ./arrangement { Item, repeats_in }
 import ./forcing { is_cut_down, needs_repeat }
 import ./purposes { Purpose }
-import ./rows_view
+import ./spelling
 import ./stretches { has_name }
 import ./symbol { Symbol, spaced }
 import ./workbench { Class, Workbench }
@@ -161,11 +161,7 @@ spec fn is_about(bench: Workbench, purpose: Purpose, passage: Passage) -> Bool {
 fn about_item(bench: Workbench, purpose: Purpose) -> Passage {
   claim is_about(bench, purpose, result)
 
-  shown: Text = match bench.items[purpose.at] {
-    :marker(marker) => "[{marker}]"
-    :sound(sound) => rows_view.undisguised(sound)
-  }
-
+  shown = spelling.without_star(bench.items[purpose.at])
   says = if purpose.is_spare() { "is spare." } else { "is needed by:" }
   Passage {
     text: "{shown} (row {purpose.row}, place {purpose.place}) {says}",
