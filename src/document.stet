@@ -199,30 +199,30 @@ pub fn decode(bytes: [u8]) -> Workbench {
 
   var items = List<Item>()
   for index, row in saved.rows {
-    place: LogLine = "row {index + 1}"
-    for sound in symbols_at(place, row.sounds) { items.push(:sound(sound)) }
+    location: LogLine = "row {index + 1}"
+    for sound in symbols_at(location, row.sounds) { items.push(:sound(sound)) }
     if row.marker is some(text) {
-      [marker] = symbols_at(place, text)
-        else fail Invalid { reason: "{place} needs exactly one marker" }
+      [marker] = symbols_at(location, text)
+        else fail Invalid { reason: "{location} needs exactly one marker" }
       items.push(:marker(marker))
     } else if index < saved.rows.size - 1 {
-      fail Invalid { reason: "{place} has no marker, and isn't the last" }
+      fail Invalid { reason: "{location} has no marker, and isn't the last" }
     }
   }
 
   var classes = List<Class>()
   for index, class in saved.classes {
-    place: LogLine = "class {index + 1}"
-    members = Members.of(Set.of(symbols_at(place, class.sounds)))
-      else fail Invalid { reason: "{place} has no sounds" }
+    location: LogLine = "class {index + 1}"
+    members = Members.of(Set.of(symbols_at(location, class.sounds)))
+      else fail Invalid { reason: "{location} has no sounds" }
     classes.push(Class { title: class.title, members })
   }
 
   Workbench(items, classes)
 }
 
-fn symbols_at(place: LogLine, text: Str) -> List<Symbol> {
+fn symbols_at(location: LogLine, text: Str) -> List<Symbol> {
   symbol.parse_all(text) catch symbol.Unprintable(_) {
-    fail Invalid { reason: "{place} has a character that can't be shown" }
+    fail Invalid { reason: "{location} has a character that can't be shown" }
   }
 }

@@ -7,24 +7,18 @@ import ./styles
 import ./symbol { Symbol }
 import ./workbench { Class }
 
-pub table Purpose | heading: Str           | caption: Str {
-  new_class       | "New class"            | "Sounds, with spaces between them:"
-  edit_class      | "Change the class"     | "Sounds, with spaces between them:"
-  add_sounds      | "Add after the cursor" | "Sounds, with spaces between them:"
-  respell         | "Change the spelling"  | "One sound or marker:"
+pub table FormKind | heading: Str           | caption: Str {
+  new_class        | "New class"            | "Sounds, with spaces between them:"
+  edit_class       | "Change the class"     | "Sounds, with spaces between them:"
+  add_sounds       | "Add after the cursor" | "Sounds, with spaces between them:"
+  respell          | "Change the spelling"  | "One sound or marker:"
 }
 
-pub type Form {
-  purpose: Purpose,
-  given: List<Symbol>,
-  typed: Text,
-  title: Text,
-  problem: Text = "",
-}
+pub type Form { kind: FormKind, given: List<Symbol>, typed: Text, title: Text, problem: Text = "" }
 
 // Opens a form with these spellings already in it.
-pub fn Form.new(purpose: Purpose, take given: List<Symbol> = [], take title: Text = "") -> Form {
-  Form { purpose, typed: given.join(" "), given, title }
+pub fn Form.new(kind: FormKind, take given: List<Symbol> = [], take title: Text = "") -> Form {
+  Form { kind, typed: given.join(" "), given, title }
 }
 
 table Problem | message: Str {
@@ -36,10 +30,10 @@ table Problem | message: Str {
 // Draws the form, and returns true once it has been accepted or canceled.
 pub fn Form.show(edit self, edit editor: Editor) -> Bool {
   var is_done = false
-  ui.dialog("form", @purpose.heading, width: :fixed(64), () => ui.column(padding: (1, 0), () => {
-    ui.label(@purpose.caption, style: styles.heading)
+  ui.dialog("form", @kind.heading, width: :fixed(64), () => ui.column(padding: (1, 0), () => {
+    ui.label(@kind.caption, style: styles.heading)
     var is_entered = ui.text_input("typed", edit @typed, max_rows: 4)
-    if @purpose is :new_class | :edit_class {
+    if @kind is :new_class | :edit_class {
       ui.label("Title:", style: styles.heading)
       if ui.text_input("title", edit @title, placeholder: "optional; Tab comes here") {
         is_entered = true
@@ -72,7 +66,7 @@ fn Form.apply(self, edit editor: Editor) {
     fail Problem.unprintable
   }
 
-  match @purpose {
+  match @kind {
     :new_class => editor.put_class(@class_of(symbols))
     :edit_class => editor.put_class(@class_of(symbols), replacing: editor.selected)
     :add_sounds => {

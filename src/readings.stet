@@ -3,12 +3,12 @@ import ./arrangement { Item, markers_before, row_at }
 import ./stretches { Stretch, holds, holds_exactly, is_stretch }
 import ./symbol { Symbol }
 
-// A sound or a marker, and the number of its row, counting from 1.
-pub data Place { symbol: Symbol, row: Size }
+// A reading's first sound or its marker, and the number of its row, counting from 1.
+pub data Endpoint { symbol: Symbol, row: Size }
 
 pub data Reading {
-  from: Place,
-  to: Place,
+  from: Endpoint,
+  to: Endpoint,
   sounds: Set<Symbol>,
   intruders: Set<Symbol>,
   left_out: Set<Symbol>,
@@ -47,10 +47,10 @@ pub fn describe(items: [Item], class: Set<Symbol>, stretch: Stretch) -> Reading 
   sounds = stretches.sounds_in(items, stretch)
   (intruders, left_out) = (sounds.difference(class), class.difference(sounds))
   is_exact = intruders.is_empty() and left_out.is_empty()
-  (from, to) = (place(items, stretch.first), place(items, stretch.marker))
+  (from, to) = (endpoint(items, stretch.first), endpoint(items, stretch.marker))
   Reading { from, to, sounds, intruders, left_out, is_exact }
 }
 
-fn place(items: [Item], at: Size) -> Place {
-  Place { symbol: items[at].symbol(), row: row_at(items, at) + 1 }
+fn endpoint(items: [Item], at: Size) -> Endpoint {
+  Endpoint { symbol: items[at].symbol(), row: row_at(items, at) + 1 }
 }

@@ -21,7 +21,9 @@ pub fn explain(bench: Workbench) -> List<Passage> {
   }
 
   claim if not bench.classes.is_empty() {
-    result.size >= 4 and is_true_clash(bench, result[1]) and is_true_verdict(bench, result[2].text)
+    result.size >= 4
+      and is_true_clash(bench, result[1])
+      and is_true_assessment(bench, result[2].text)
   }
 
   if bench.classes.is_empty() { return [Passage { text: "There are no classes yet." }] }
@@ -30,7 +32,7 @@ pub fn explain(bench: Workbench) -> List<Passage> {
   var passages: List<Passage> = [
     saving(bench),
     repeat_needed(bench),
-    verdict(bench),
+    assessment(bench),
     advice(listed),
   ]
   passages + listed.map(purpose => about_item(bench, purpose))
@@ -94,7 +96,7 @@ spec fn names_all(items: [Item], bench: Workbench) -> Bool {
   every class in bench.classes { has_name(items, class.members) }
 }
 
-spec fn is_true_verdict(bench: Workbench, text: Str) -> Bool {
+spec fn is_true_assessment(bench: Workbench, text: Str) -> Bool {
   if not names_all(bench.items, bench) { return text.ends_with(" no name.") }
 
   is_needed = needs_repeat(members_in(bench))
@@ -104,8 +106,9 @@ spec fn is_true_verdict(bench: Workbench, text: Str) -> Bool {
     and (text == "Fewer repeats may be possible.") == (bench.repeats > 1 and is_needed)
 }
 
-fn verdict(bench: Workbench) -> Passage {
-  claim is_true_verdict(bench, result.text)
+// Judges the order as a whole. The page calls this "The verdict", but a `Verdict` is on one class.
+fn assessment(bench: Workbench) -> Passage {
+  claim is_true_assessment(bench, result.text)
 
   // A student is never told to stop looking while there's a better order to find.
   claim if result.text == "No order has fewer repeats." {
@@ -122,13 +125,13 @@ fn verdict(bench: Workbench) -> Passage {
   text: Text = if unnamed > 0 {
     "{unnamed.with_noun("class has", "classes have")} no name."
   } else {
-    repeats_verdict(bench.repeats, not bench.forcing_group.is_empty())
+    assess_repeats(bench.repeats, not bench.forcing_group.is_empty())
   }
 
   Passage { heading: "The verdict", text }
 }
 
-table repeats_verdict(repeats: Size, is_needed: Bool) -> Str {
+table assess_repeats(repeats: Size, is_needed: Bool) -> Str {
   0 | _     => "No order has fewer repeats."
   1 | true  => "No order has fewer repeats."
   _ | false => "It can be done with no repeat."
