@@ -4,6 +4,7 @@ part proofs/forcing
 
 import ./arrangement { Item, repeats_in }
 import ./ordering { has_order, is_order, is_problem, is_unbroken }
+import ./proofs/bounds { max_list_size, max_sounds }
 import ./stretches { Stretch, has_name, holds, holds_exactly, is_stretch }
 import ./symbol { Symbol }
 

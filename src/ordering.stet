@@ -6,6 +6,8 @@
 // that are left don't cross any of them, and are a smaller problem of the same kind.
 part proofs/ordering
 
+import ./proofs/bounds { max_list_size }
+
 // What's known about the order: sounds of a lower level come first, and those of one level may
 // still go in any order. The sounds at level 0 aren't placed yet, and may go at either end.
 type Levels = List<Size>
@@ -39,7 +41,8 @@ pub spec fn has_order(count: Size, classes: [Set<Size>], group: [Size]) -> Bool 
 }
 
 pub spec fn is_problem(count: Size, classes: [Set<Size>], group: [Size]) -> Bool {
-  count <= 1 << 48 and every at in group { at < classes.size and is_within(classes[at], count) }
+  count <= max_list_size
+    and every at in group { at < classes.size and is_within(classes[at], count) }
 }
 
 // Reports whether some order of the sounds in `0..count` keeps each class of the group unbroken.

@@ -3,6 +3,7 @@
 part proofs/purposes
 
 import ./arrangement { Item, markers_before, row_at }
+import ./proofs/bounds { max_position }
 import ./stretches { Stretch, has_name, holds, holds_exactly }
 import ./symbol { Symbol }
 import ./workbench { Class, Workbench }

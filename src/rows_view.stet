@@ -86,7 +86,6 @@ spec fn is_line_of(items: [Item], line: Line) -> Bool {
 // Returns a line's margin, and then its items with a space before each.
 fn runs_of(line: Line, cells: [Run], margin: Size) -> List<Run> {
   claim result.size == 1 + 2 * (line.end - line.start)
-  claim if line.number is some(shown) { result[0].text.ends_with("{shown} ") }
   claim result[0].text == match line.number {
     some(shown) => "{shown} ".pad_start(margin)
     none => "".pad_start(margin)

@@ -10,7 +10,7 @@ spec fn are_numbers_of(class: Set<Symbol>, sounds: [Symbol], numbers: Set<Size>)
 
 spec fn is_numbering(classes: [Set<Symbol>], numbered: Numbered) -> Bool {
   numbered.sounds.all_distinct(sound => sound)
-    and numbered.sounds.size <= 1 << 40
+    and numbered.sounds.size <= max_sounds
     and numbered.classes.size == classes.size
     and every at in 0..classes.size {
       are_numbers_of(classes[at], numbered.sounds, numbered.classes[at]) and every sound: Symbol {
@@ -62,14 +62,14 @@ proof fn numbers_decide(classes: [Set<Symbol>], numbered: Numbered, group: [Size
 }
 
 proof fn rows_refute(items: List<Item>, classes: [Set<Symbol>], group: [Size]) {
-  require items.size <= 1 << 48, names_group(items, classes, group), repeats_in(items) == 0
+  require items.size <= max_list_size, names_group(items, classes, group), repeats_in(items) == 0
 
   claim not forces_repeat(classes, group)
 }
 
 // A sound's rank is its position in the rows, or comes after them all.
 spec fn ranks_in(items: [Item], sounds: [Symbol]) -> List<Size> {
-  require items.size <= 1 << 48
+  require items.size <= max_list_size
 
   claim result.size == sounds.size and every number, rank in result {
     rank == items.size or (rank < items.size and items[rank] == :sound(sounds[number]))
@@ -144,7 +144,7 @@ proof fn unbroken_is_named(
   ranks: [Size],
   line: [Int],
 ) {
-  require sounds.size <= 1 << 40, ranks.size == sounds.size, is_by_rank(ranks, line)
+  require sounds.size <= max_sounds, ranks.size == sounds.size, is_by_rank(ranks, line)
   require are_numbers_of(class, sounds, numbers), is_unbroken(ranks, numbers)
   require every sound: Symbol {
     if class.has(sound) { sounds.has(sound) }
@@ -178,7 +178,7 @@ proof fn unbroken_is_named(
 }
 
 proof fn whole_group(classes: [Set<Symbol>], all: [Size]) {
-  require every at: Size { all.has(at) == (at < classes.size) }, classes.size <= 1 << 48
+  require every at: Size { all.has(at) == (at < classes.size) }, classes.size <= max_list_size
 
   claim needs_repeat(classes) == forces_repeat(classes, all)
 }
@@ -193,7 +193,7 @@ spec fn is_kept_for_cause(classes: [Set<Symbol>], group: [Size], at: Size) -> Bo
 }
 
 proof fn search_is_done(classes: [Set<Symbol>], group: [Size], forcing: [Size]) {
-  require classes.size <= 1 << 48, needs_repeat(classes), forces_repeat(classes, forcing)
+  require classes.size <= max_list_size, needs_repeat(classes), forces_repeat(classes, forcing)
   require every at: Size { forcing.has(at) == group.has(at) }
   require group.strictly_sorted((one, other) => one < other)
   require every at in group { at < classes.size and is_kept_for_cause(classes, group, at) }

@@ -298,7 +298,7 @@ spec fn count_ahead(levels: [Size], ranks: [Size], sound: Int, end: Size) -> Siz
 }
 
 spec fn by_level_then_rank(levels: [Size], ranks: [Size]) -> List<Size> {
-  require levels.size <= 1 << 48
+  require levels.size <= max_list_size
   claim result.size == levels.size
   claim every sound in 0..levels.size {
     result[sound] == count_ahead(levels, ranks, sound, levels.size)
@@ -316,7 +316,7 @@ spec fn is_merge(levels: [Size], ranks: [Size], merged: [Size]) -> Bool {
 }
 
 proof fn merge_keeps_order(levels: [Size], ranks: [Size], merged: [Size]) {
-  require levels.size <= 1 << 48,
+  require levels.size <= max_list_size,
     ranks.size == levels.size,
     merged == by_level_then_rank(levels, ranks)
 

@@ -50,7 +50,7 @@ spec fn after_removal(position: Size, at: Size) -> Size {
 
 // Removing a marker, or one of a class's own sounds, makes no new stretch for that class.
 proof fn was_there_before(items: [Item], class: Set<Symbol>, left: Stretch, at: Size) {
-  require at < items.size, items.size <= 1 << 56, holds_exactly(items.without(at), left, class)
+  require at < items.size, items.size <= max_position, holds_exactly(items.without(at), left, class)
   require if items[at] is :sound(sound) { class.has(sound) }
 
   claim any stretch: Stretch {
