@@ -1,15 +1,43 @@
 # Sounds in a Row
 
-A terminal workbench for ordering speech sounds and end markers, so that every class a grammar needs
-can be named as one unbroken stretch. With the rows `a i u [Ṇ]` and `ṛ ḷ [K]`, the name *iK* means
-i, u, ṛ and ḷ. You enter the classes, and then move, repeat and regroup the sounds. The screen shows
-which classes have a name, which sounds intrude on the others, and every way that a name can be read.
+Traditional Sanskrit grammar lists its sounds in rows, each closed by a marker, and names a class of
+sounds by its first sound and a later marker. With the rows `a i u [Ṇ]` and `ṛ ḷ [K]`, the name *iK*
+means the stretch i, u, ṛ and ḷ.
 
-## Running it
+This terminal program lets a student discover why that order is so economical. You enter the classes
+that a grammar needs, and then move, repeat and regroup the sounds. The screen shows which classes have
+a name, which sounds intrude on the others, and every way that a name can be read.
+
+## A first example
+
+In a terminal of at least 80 by 24, build the program and start it on a new file:
 
     stet build
-    tmp/main mine.json                    # an empty workbench, or go on with that file
-    tmp/main first.json --lesson vowels   # begin a new file with ready-made classes
+    tmp/main mine.json
+
+1. Press `c`, type `a i u` and press Enter. That enters a class, and puts its sounds in the rows.
+2. Press End and then `m`, to close the row with a marker. The row is `a i u [Ṇ]`, and the screen says
+   "aṆ names this class".
+3. Press `c`, type `a u` and press Enter. This class has no name, because i is in the way:
+
+       Wanted: a u
+       No name. The nearest stretch is:
+       ✗ a in row 1 to Ṇ in row 1
+         a i u
+         Intruding: i
+
+4. Press Home, Space, → and Space, which picks up a, carries it past i and puts it down. The row is
+   `i a u [Ṇ]`, the first class is now *iṆ*, and the screen says "2 of 2 named" and:
+
+       aṆ names this class:
+       ✓ a in row 1 to Ṇ in row 1
+         a u
+
+5. Press `q` to quit. Your work is in `mine.json`, and the same command takes it up again.
+
+## Using it
+
+To begin a new file with ready-made classes, name a lesson, as in `tmp/main first.json --lesson vowels`.
 
 | Lesson | What it has |
 |-|-|
@@ -18,7 +46,7 @@ which classes have a name, which sounds intrude on the others, and every way tha
 | `sanskrit` | Pāṇini's 41 classes, with the sounds in alphabetical order |
 | `panini` | The same classes with Pāṇini's own rows, to study or take apart |
 
-It's laid out for a terminal of at least 80 by 24. `?` lists all of the keys.
+These are the main keys, and `?` lists them all.
 
 | Key | What it does |
 |-|-|
@@ -75,102 +103,70 @@ leads nowhere, no handout is written, and the screen says why. Rename that file 
 
 ## What's proved
 
-These rules hold for any rows and classes.
+`stet prove` shows that these rules hold for any rows and classes. It takes Stet's own library on trust.
+Positions, spellings and that a class isn't empty are checked at run time, and the proofs don't cover a
+key that fails such a check. Its edit is undone.
 
-**Names.**
-- A class gets a name only if a reading of that name holds exactly its sounds, and it gets every such name.
-- A marker never counts as a member, even if it's spelled like a sound.
-- Each name comes with all of its readings and no others, and none is listed twice. A name here is a
-  first sound and a marker, so two may be spelled alike: the sounds *h* and *ha* both make *haL*.
-- If a class has no name but some stretch holds all of it, the stretch reported is one with the fewest
-  intruders. Those are exactly its sounds that aren't in the class. Ties go as NOTES.md says.
-- A class gets "no stretch" only if none holds all of it. The sounds blamed are just those in no stretch.
+**Names**
+- A class gets just the names that have a reading with exactly its sounds. Each name comes with all of
+  its readings, once each, and no others. A marker never counts as a member.
+- A class with no name gets a stretch that holds it with the fewest intruders, which are exactly the
+  other sounds there. If no stretch holds it, the sounds blamed are just those in no stretch.
 - The names, the intruders and the count of repeats are never out of date with the rows.
 
-**Edits.**
-- Carrying a sound or marker leaves the rest in their order.
-- A sound that's carried up or down to another row takes the same place there, counted from its start,
-  or is its last sound if it's too short.
-- Moving a row exchanges it, whole, with the closed row beside it, and the cursor keeps its item.
-- Adding, repeating, respelling or removing a sound or marker changes nothing else.
-- Nor does entering, changing or removing a class, except that its new sounds join the rows, once each.
+**Edits**
+- Carrying a sound or marker leaves the rest in their order. A sound that's carried up or down to
+  another row takes the same place there, or is its last sound if the row is too short.
+- Moving a closed row exchanges it with the closed row beside it, and the cursor keeps its item.
+- Adding, repeating, respelling or removing one sound or marker changes no other, and no class.
+- Entering, changing or removing a class changes nothing else, except that its new sounds join the
+  rows, once each.
 
-*Only tested: which key makes which edit, that Alt keys make none, what a form passes on, where any other
-carry lands, Esc and undo.*
-
-**The screen.**
+**The screen**
 - A class is marked ✓ just when it's named. Its pane has every reading of every name, or else its
-  nearest stretch.
-- Each reading has the right ✓ or ✗, ends, row numbers, sounds, "Intruding" and "Left out".
-- At any width, the lines of the rows hold every sound and marker once and in order, under the row
-  numbers that the readings use.
-- Whatever the spellings, only the markers begin with a bracket, and only the repeated sounds end
-  with a star.
+  nearest stretch, each with the right ✓ or ✗, ends, row numbers, sounds, "Intruding" and "Left out".
+- At any width, the lines of the rows hold every sound and marker once and in order, under the right
+  row numbers. Only the markers begin with a bracket, and only the repeated sounds end with a star.
 
-**The page Why,** once there's a class.
+**The page Why,** once there's a class
 - It says that a repeat is needed exactly when no rows without one name every class.
-- The group of classes that it picks forces a repeat, doesn't once any one is left out, and is the
-  earliest that does.
-- The few sounds that it picks from them still force a repeat, and don't once any one is left out.
+- The group of classes that it picks is the earliest that forces a repeat. The few sounds that it picks
+  from them still do, and neither a class nor a sound could be left out.
 - The verdict says that classes have no name just when some have none, and otherwise goes as NOTES.md
   says. If it's "No order has fewer repeats", then no rows that name every class have fewer.
 - It lists every marker and every copy of a repeated sound, once and in order. Removing one takes the
   name from exactly the classes listed for it, and it's called spare just when there are none.
 - None of the page's own keys changes the rows or the classes.
 
-*Only tested: that the group's lines show the classes and sounds that were picked, the numbers in the
-saving, the count of classes with no name, each item's spelling, row and place as shown, where Enter
-goes, that opening the page only puts down what's carried, and that other keys do nothing behind it.*
-
-**The file.**
-- What's saved has every row, with each sound and marker once and in order, every class, and the
-  count of repeats. Its names, readings, row numbers, intruders, forcing group and spare items are
-  right for those rows.
-- A save is skipped only if that same work was the last to be saved, and no save has failed since.
-  Otherwise it updates the file, or fails.
-- Opening a file only reads it.
-- Every edit that changes the work makes it count as edited, and no undo takes that back.
-- If the last save fails, a new file is written, which replaces nothing. Something is printed in its
-  place just when that fails too.
-
-*Only tested: turning the work into JSON and back, that this JSON is what reaches the file, the new file
-or the terminal, the new file's name, noticing that a file was removed or changed, and that every way of
-leaving comes to that last save.*
-
-**The handout.**
-- Each row has a line, with its number and all of its items, spelled as in the rows' pane.
-- For each class, a line is made for every reading of every name, or else one that says "no name
-  for" its sounds.
-- A reading's line has just its stretch's sounds, and "(not this class)" just when they aren't the class.
-- Nothing but a save, a new file of unsaved work or a handout changes a file. A handout is written
-  only after a check that it isn't the work's own file.
-
-*Only tested: that all of those lines reach the file, each under its class, the counts, the file's name,
-and that `h` uses the work as it is and leaves it alone. So is that it replaces only an empty file
-or a handout, whether or not through a link.*
-
-**Where the proofs stop.** For the screen, the page Why and the handout, they stop at the text of each
-line. How a name or a class's title is written, putting each line in its place, wrapping, scrolling and
-what the terminal draws are only tested. The proofs take Stet's own library on trust, and say nothing
-about a step that fails one of the run-time checks below.
+**The file and the handout**
+- What's made for the file has every row and class. Its names, readings, intruders, count of repeats,
+  forcing group and spare items are right for those rows.
+- A save updates the file or fails. It's skipped only if that same work was the last to be saved, and
+  no save has failed since.
+- Any change makes the work count as edited, and no undo takes that back. If the last save of edited
+  work fails, a new file is written, which replaces nothing, or only failing that is something printed.
+- The handout's line for each row has its number and its items, spelled as in the rows' pane. A class
+  gets "no name for" its sounds, or else a line for every reading of every name. That has just the
+  stretch's sounds, and "(not this class)" just when they aren't the class.
+- Opening a file only reads it. Nothing but a save, a new file of unsaved work or a handout changes a
+  file, and a handout is written only after a check that it isn't the work's own file.
 
 ## What's only tested
 
-- The screen's words as a student reads them, and the file's text, are compared with a plain model on
-  generated rows. That covers the counts at the top, the list of classes, the headings, "No marker
-  after" and "Not in the rows", and scrolling to every reading.
-- The cursor brings every item into sight, and the right stretch is underlined. Every character that
-  can spell a sound is drawn.
-- How sounds are typed and names are spelled. Pāṇini's rows give his classes their 41 traditional names.
-- The group and the list of items are also compared with a model that tries every order and every
-  removal. With 100 sounds and 200 classes, the built program opens the page Why within a second.
-- The handout is compared with a plain model, and in the built program with the saved file. It's the
-  same from any pane, cursor, selected class or size of screen, and is left whole if a write fails.
-- Work reads back as it was saved, with any spellings.
-- A start that fails for want of a terminal, or of room on the disk, creates no file.
-- When saves happen, and that they don't overwrite someone else's changes. The tests include power
-  cuts, a full disk, two copies of the program on one file, and a file that's removed or replaced.
-  The built program's terminal is closed while its work is unsaved.
+The rest is only tested, by `stet test --scripts`. The screen's words, the file and the handout are also
+compared with a slow, plain model on generated rows.
 
-Positions, spellings and that a class isn't empty are checked at run time. If a key ever runs into
-such a check, its edit is undone.
+- **Keys.** Tests cover which key does what and where, Alt, the forms, typed accents, Esc and undo, and
+  where a carried item lands, unless it's a sound going up or down to another row.
+- **The screen.** The proofs stop at the text of the lines above. Tests cover placing, wrapping,
+  scrolling, underlining and drawing them. They also cover all other words, such as the counts, the
+  saving, each item's spelling, row and place on the page Why, and how a name or a title is written.
+  Pāṇini's rows give his classes their 41 traditional names.
+- **Saving.** Tests cover turning work into JSON and back, that this JSON is what's written or printed,
+  the files' names, when saves happen, and that every way of leaving comes to the last save. They show
+  that a failed start creates no file, and that someone else's changes are noticed and kept. They include
+  power cuts, a full disk, a closed terminal and two copies of the program on one file.
+- **The handout.** Tests show that all of its lines reach the file, that `h` uses the work as it is and
+  leaves it alone, that it replaces only an empty file or a handout, and that a failed write damages
+  nothing.
+- **Speed.** With 100 sounds and 200 classes, the page Why opens within a second.

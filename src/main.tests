@@ -6,8 +6,34 @@ import unix { FakeTerminal }
 import server/scenarios {
   main_host, read_file, run_command, set_disk_fault, start_command, write_file,
 }
-import ./keyboard { end }
-import ./scenes { all_files, begun, launch, press, quit, saved_rows, with_work }
+import ./keyboard { end, home, right }
+import ./scenes { all_files, begun, launch, press, quit, saved_rows, screen, with_work }
+import ./students { details_in }
+
+test "the example in README.md runs as shown" with scenarios {
+  scenarios.run(main, autostart: false, () => {
+    app = launch("mine.json")
+    press(app, "ca i u\r{end}m", "aṆ names this class")
+    expect screen(app).contains("a i u [Ṇ]")
+
+    press(app, "ca u\r", "1 of 2 named")
+    expect details_in(screen(app))[..5] == [
+      "Wanted: a u",
+      "No name. The nearest stretch is:",
+      "✗ a in row 1 to Ṇ in row 1",
+      "a i u",
+      "Intruding: i",
+    ]
+
+    press(app, "{home} {right} ", "2 of 2 named")
+    expect screen(app).contains("iṆ")
+    expect details_in(screen(app))[..3]
+      == ["aṆ names this class:", "✓ a in row 1 to Ṇ in row 1", "a u"]
+
+    expect quit(app) == 0
+    press(launch("mine.json"), "", "i a u [Ṇ]")
+  })
+}
 
 test "a lesson is begun, saved and taken up again" with scenarios {
   with_work(begun, () => {
