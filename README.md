@@ -62,32 +62,26 @@ These are the main keys, and `?` lists them all.
 Sounds can be in any script that your terminal draws, with spaces between them. On a plain keyboard,
 type `.r` for ṛ (and so ḷ, ṭ, ḍ, ṇ, ṣ, ṃ and ḥ), `"n` for ṅ, `"s` for ś, `~n` for ñ and `=a` for ā.
 
-The page Why shows how many sounds the order saves, whether the classes force a repeat and which of
-them do, a verdict on your repeats, and which classes need each marker and each copy of a repeated
-sound. ↑ and ↓ scroll it and choose an item, and Enter goes to that item in the rows.
+The page Why shows how many sounds the order saves, which classes force a repeat, a verdict on your
+repeats, and which classes need each marker and each copy of a sound. Enter goes to the chosen item.
 
-The file is saved as you work. It's JSON, with the rows, the count of repeats, the classes that force
-one, the spare items, and each class with its abbreviations and their readings. To set an exercise,
-enter its classes and hand out copies of the file.
+Your work is saved as you go, as JSON with its abbreviations and its count of repeats. To set an
+exercise, enter its classes and hand out copies of the file. Once you've edited the work, a file that's
+removed is written again. If something else changes it, the screen says so, and only `W` overwrites it.
+Work that's still unsaved when you leave, in whatever way, goes to a new file such as
+`mine.json.unsaved1`, which opens like any other. If that fails too, it's printed.
 
-Once you've edited the work, its file is watched. If that's removed, it's written again. If something
-else changes it, the screen says so, and `W` overwrites it. Work that's still unsaved when you quit or
-close the window goes to a new file beside its own, such as `mine.json.unsaved1`, which opens like any
-other. It's printed only if that can't be written either.
-
-The handout is plain text, with the counts, the rows, and every reading of each class's names. It's
-written beside the file, so `mine.json` gives `mine.txt`, and replaces an empty file or an earlier
-handout without asking. If anything else has that name, such as an essay, saved work or a link that
-leads nowhere, no handout is written, and the screen says why. Rename that file first.
+The handout is plain text, with the counts, the rows and every reading. It goes beside the file, as
+`mine.txt`, and replaces an empty file or an earlier handout without asking. If anything else has that
+name, even a link that leads nowhere, no handout is written.
 
 ## Limits
 
 - A handout is known by its first line, the counts, so **notes that you add under that line are
   replaced with it.**
 - A title in a file may begin with spaces, and can then pass for a reading in the handout.
-- A key pressed with Alt does nothing. A terminal can't tell Alt from Esc followed instantly by a key, so
-  a key within 50 ms of Esc counts as Alt. The one exception is Esc twice, which is how Alt-Esc arrives,
-  and which works as Esc.
+- A key pressed with Alt does nothing. A terminal sends Alt as Esc, so a key within 50 ms of Esc counts
+  as Alt. The one exception is Esc twice, which is how Alt-Esc arrives, and which works as Esc.
 - The help covers most of the warning of a changed file. Under the page Why the warning can be read, but
   the page's hints are hidden. `W` does nothing until the help or the page is closed.
 - Names that are merely spelled alike aren't flagged. The sounds *h* and *ha* both make *haL*, but those
@@ -95,8 +89,7 @@ leads nowhere, no handout is written, and the screen says why. Rename that file 
 - The list of classes cuts off the names and intruders that don't fit, which can hide that a name has
   two readings. The class's own pane has them all. A spelling that's wider than the rows' pane is cut off
   there, and `e` shows all of it.
-- The program doesn't search for the fewest repeats. It knows only whether one is needed, so with two or
-  more it may say just that fewer may be possible.
+- The program doesn't search for the fewest repeats. It knows only whether one is needed.
 - You can make any number of repeats, but hundreds are slow, since n copies each of a sound and its
   marker have n × n readings. An edit or the page Why may then take over a second, and a changed file
   over two seconds to be noticed.
@@ -130,13 +123,12 @@ key that fails such a check. Its edit is undone.
 
 **The page Why,** once there's a class
 - It says that a repeat is needed exactly when no rows without one name every class.
-- The group of classes that it picks is the earliest that forces a repeat. The few sounds that it picks
-  from them still do, and neither a class nor a sound could be left out.
-- The verdict says that classes have no name just when some have none, and otherwise goes as NOTES.md
-  says. If it's "No order has fewer repeats", then no rows that name every class have fewer.
+- It picks the earliest group of classes that forces a repeat, and a few of their sounds that still do.
+  Neither a class nor a sound could be left out.
+- It chooses its verdict as NOTES.md says, and "No order has fewer repeats" is always true when shown.
 - It lists every marker and every copy of a repeated sound, once and in order. Removing one takes the
   name from exactly the classes listed for it, and it's called spare just when there are none.
-- None of the page's own keys changes the rows or the classes.
+- None of its own keys changes the work.
 
 **The file and the handout**
 - What's made for the file has every row and class. Its names, readings, intruders, count of repeats,
